@@ -1,0 +1,67 @@
+// The changes that a batch is made of, and what makes a batch well formed.
+
+pub type Token = u64
+
+// A range includes both of its ends, so that it can reach the highest token.
+pub type Change = add(Token) | remove(Token) | remove_range(Token, Token)
+
+// The lowest token that the change names.
+pub fn Change.first(self) -> Token {
+  match self {
+    :add(token) | :remove(token) | :remove_range(token, _) => token
+  }
+}
+
+// The highest token that the change names.
+pub fn Change.last(self) -> Token {
+  match self {
+    :add(token) | :remove(token) | :remove_range(_, token) => token
+  }
+}
+
+// Each case holds the index of the first bad change in the batch.
+pub type Malformed = reversed_range(Int) | out_of_order(Int)
+
+pub Malformed is Shown {
+  fn text(self) -> Text {
+    match self {
+      :reversed_range(index) => "the range at index {index} ends before it starts"
+      :out_of_order(index) => "the change at index {index} isn't above the one before it"
+    }
+  }
+}
+
+// Fails unless every change lies wholly above the one before it.
+pub fn validate(batch: [Change]) fails Malformed {
+  claim succeeds == is_well_formed(batch)
+
+  // No batch that's accepted can both block a card and unblock it.
+  claim if succeeds {
+    every token: Token { not (adds(batch, token) and removes(batch, token)) }
+  }
+
+  for index, change in batch {
+    if change.first() > change.last() { fail :reversed_range(index) }
+    if index > 0 and change.first() <= batch[index - 1].last() { fail :out_of_order(index) }
+  }
+}
+
+pub spec fn is_well_formed(batch: [Change]) -> Bool {
+  every i in 0..batch.size {
+    batch[i].first() <= batch[i].last() and every j in 0..i { batch[j].last() < batch[i].first() }
+  }
+}
+
+pub spec fn adds(batch: [Change], token: Token) -> Bool {
+  any change in batch { change is :add(added) and added == token }
+}
+
+pub spec fn removes(batch: [Change], token: Token) -> Bool {
+  any change in batch {
+    match change {
+      :add(_) => false
+      :remove(removed) => removed == token
+      :remove_range(first, last) => first <= token <= last
+    }
+  }
+}
