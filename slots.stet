@@ -1,0 +1,57 @@
+// The list's storage, and the directory that speeds up a lookup in it.
+//
+// The fields are private and there are only two ways to write a slot, each of which refreshes the
+// directory entries that it covers. So a batch pays only for the entries that it affects, and
+// usually while their slots are still in the cache.
+
+import ./batch { Token }
+
+// The directory takes 1/256 of the storage's size, and narrows a lookup to 2 KB of it.
+pub const directory_stride = 256
+
+// The directory covers the spare slots too, so it needs no care when the list grows or shrinks.
+pub type Slots { pub readonly tokens: List<Token>, directory: List<Token> }
+  claim @directory.size == entries_for(@tokens.size)
+  claim every entry, key in @directory { key == @tokens[entry * directory_stride] }
+
+// The number of directory entries that refer to the first `count` slots.
+fn entries_for(count: Size) -> Size { (count + directory_stride - 1) / directory_stride }
+
+pub fn Slots.new(take tokens: List<Token>) -> Slots {
+  claim result.tokens == old tokens
+
+  directory = List.filled_by(entries_for(tokens.size), entry => tokens[entry * directory_stride])
+  Slots { tokens, directory }
+}
+
+pub fn Slots.put(edit self, at: Size, token: Token) {
+  @tokens[at] = token
+  if at % directory_stride == 0 { @directory[at / directory_stride] = token }
+}
+
+// The block's old and new places may overlap.
+pub fn Slots.move_block(edit self, from: Size, to: Size, count: Size) {
+  @tokens.copy_items(from, to, count)
+  for entry in entries_for(to)..entries_for(to + count) {
+    @directory[entry] = @tokens[entry * directory_stride]
+  }
+}
+
+// Says whether a token is in the first `size` slots, which have to be sorted.
+pub fn Slots.has(self, size: Size, token: Token) -> Bool {
+  require size <= @tokens.size
+  claim if is_rising(@tokens[..size]) { result == @tokens[..size].has(token) }
+
+  pages = @directory[..entries_for(size)].partition_point(key => key <= token)
+  if pages == 0 { return false }
+  page = @tokens[(pages - 1) * directory_stride..min(pages * directory_stride, size)]
+  at = page.partition_point(listed => listed < token)
+  at < page.size and page[at] == token
+}
+
+// Sorted, with no token twice.
+pub spec fn is_rising(tokens: [Token]) -> Bool {
+  every i in 0..tokens.size {
+    every j in 0..i { tokens[j] < tokens[i] }
+  }
+}
