@@ -2,10 +2,20 @@
 
 pub module
 
-import ./batch
+import ./batch { is_well_formed, validate }
+import ./merge { merge, merged_size }
 import ./slots { Slots, is_rising }
 
 pub type Token = batch.Token
+
+// `:add(token)`, `:remove(token)` or `:remove_range(first, last)`, which includes both ends.
+pub type Change = batch.Change
+
+// `:reversed_range(index)` or `:out_of_order(index)`, for the first bad change in a batch.
+pub type Malformed = batch.Malformed
+
+// How many tokens a batch `added` and `removed`, and how many survivors it `moved`.
+pub type Summary = merge.Summary
 
 // The first `size` slots hold the list, and the rest are spare.
 pub type Blocklist { slots: Slots, pub readonly size: Size } where size <= slots.tokens.size
@@ -15,6 +25,15 @@ pub data Unsorted { index: Int }
 
 pub Unsorted is Shown {
   fn text(self) -> Text { "the token at index {@index} isn't above the one before it" }
+}
+
+// After the batch, the list would have had `needed` tokens.
+pub data WouldNotFit { needed: Size, capacity: Size }
+
+pub WouldNotFit is Shown {
+  fn text(self) -> Text {
+    "the list would need {@needed} slots, and it has {@capacity}"
+  }
 }
 
 // Makes an empty list. All the memory that it will ever use is allocated here.
@@ -52,4 +71,25 @@ pub fn Blocklist.is_blocked(self, token: Token) -> Bool {
   claim never allocates
 
   @slots.has(@size, token)
+}
+
+// Applies a whole batch, or none of it. Each change has to lie wholly above the one before it. Only
+// the final size has to fit, so a full list can take additions that the same batch makes room for.
+pub fn Blocklist.apply(edit self, changes: [Change]) -> Summary fails Malformed | WouldNotFit {
+  claim (fails Malformed) == not is_well_formed(changes)
+  claim if fails { identical(self, old self) }
+  claim never allocates
+  claim terminates
+
+  validate(changes)
+
+  // The exact size takes a search for each change, so it's only worked out if it could matter.
+  if changes.count(change => change is :add(_)) > @capacity() - @size {
+    needed = merged_size(@tokens(), changes)
+    if needed > @capacity() { fail WouldNotFit { needed, capacity: @capacity() } }
+  }
+
+  summary = merge(edit @slots, @size, changes)
+  @size += summary.added - summary.removed
+  summary
 }

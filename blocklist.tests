@@ -1,3 +1,6 @@
+import random
+import ./model
+
 test "a new list blocks nothing, not even the token that fills its spare slots" {
   list = Blocklist.new(each(0, 1, 300))
   expect list.size == 0 and not list.is_blocked(0)
@@ -13,4 +16,62 @@ test "a saved list that isn't in order is refused" {
   expect Blocklist.from_storage([1, 3, 2], 3) fails Unsorted { index: 2 }
   expect Blocklist.from_storage([4, 4], 2) fails Unsorted { index: 1 }
   expect "{Unsorted { index: 1 }}" == "the token at index 1 isn't above the one before it"
+}
+
+test "a batch adds, removes and reports what it did" {
+  var list = Blocklist.from_storage([10, 20, 30, 40, 50, 0], 5)
+  summary = list.apply([:add(5), :add(10), :remove_range(20, 35), :remove(45), :add(60)])
+  expect list.tokens() == [5, 10, 40, 50, 60]
+  expect summary == Summary { added: 2, removed: 2, moved: 3 }
+}
+
+test "a full list takes additions that later removals make room for" {
+  var list = Blocklist.from_storage([10, 20, 30], 3)
+  _ = list.apply([:add(1), :add(2), :add(10), :remove_range(20, 30)])
+  expect list.tokens() == [1, 2, 10]
+}
+
+test "removing a token that isn't listed makes no room" {
+  var list = Blocklist.from_storage([10, 20, 30], 3)
+  expect list.apply([:add(1), :remove(25)]) fails WouldNotFit { needed: 4, capacity: 3 }
+  expect list.tokens() == [10, 20, 30]
+  expect "{WouldNotFit { needed: 4, capacity: 3 }}" == "the list would need 4 slots, and it has 3"
+}
+
+test "a list with no slots takes any batch that adds nothing" {
+  var list = Blocklist.new(0)
+  expect list.apply([]) == Summary {}
+  expect list.apply([:remove_range(0, u64.max_value())]) == Summary {}
+  expect list.apply([:add(0)]) fails WouldNotFit { needed: 1, capacity: 0 }
+}
+
+test "a bad change at the end of a batch stops all of it, and is reported before its size" {
+  var list = Blocklist.from_storage([10, 20, 30], 3)
+  expect list.apply([:remove(10), :add(40), :add(50), :add(50)]) fails :out_of_order(3)
+  expect list.tokens() == [10, 20, 30]
+}
+
+// The lists span several pages of the directory, and are often too full for the night's batch.
+test "night after night, the list and its lookups agree with the plain version" (seed: u64) {
+  limit = 1500
+  var rng = random.new(seed)
+  percent = rng.below(101)
+  var expected = model.random_tokens(edit rng, limit, percent)
+  capacity = expected.size + rng.below(100)
+  spare = List.filled(capacity - expected.size, Token(rng.below(limit)))
+  var list = Blocklist.from_storage(expected + spare, expected.size)
+  for _ in 0..4 {
+    changes = model.random_batch(edit rng, limit)
+    after = model.updated(expected, changes)
+    if after.size > capacity {
+      expect list.apply(changes) fails WouldNotFit { needed: after.size, capacity }
+    } else {
+      _ = list.apply(changes)
+      expect list.apply(changes) == Summary {}
+      expected = after
+    }
+
+    expect list.tokens() == expected and list.capacity() == capacity
+    expect List.filled_by(limit, n => Token(n)).filter(token => list.is_blocked(token)) == expected
+  }
 }

@@ -26,6 +26,18 @@ pub trait Storage {
 // How many tokens a batch added and removed, and how many survivors it had to move.
 pub data Summary { added: Size = 0, removed: Size = 0, moved: Size = 0 }
 
+// The size that a list would have after a well-formed batch.
+pub fn merged_size(tokens: [Token], batch: [Change]) -> Size {
+  var size = tokens.size, searched = 0
+  for change in batch {
+    splice = locate_forward(tokens, searched, change)
+    searched = splice.end
+    size += Int(splice.inserted is not none) - (splice.end - splice.start)
+  }
+
+  size
+}
+
 // The batch has to be well formed, and the merged list has to fit in the storage.
 pub fn merge<S: Storage>(edit storage: S, size: Size, batch: [Change]) -> Summary {
   var summary = Summary {}

@@ -24,6 +24,8 @@ Recorder is Storage {
 // plain version, and returns the writes.
 fn checked_merge(before: [Token], batch: [Change]) -> List<Write> {
   after = model.updated(before, batch)
+  expect merged_size(before, batch) == after.size
+
   var storage = Recorder { slots: copy before }
   storage.slots.grow_to(after.size, 0)
   summary = merge(edit storage, before.size, batch)

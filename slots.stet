@@ -5,9 +5,10 @@
 // usually while their slots are still in the cache.
 
 import ./batch { Token }
+import ./merge { Storage }
 
 // The directory takes 1/256 of the storage's size, and narrows a lookup to 2 KB of it.
-pub const directory_stride = 256
+const directory_stride = 256
 
 // The directory covers the spare slots too, so it needs no care when the list grows or shrinks.
 pub type Slots { pub readonly tokens: List<Token>, directory: List<Token> }
@@ -24,16 +25,19 @@ pub fn Slots.new(take tokens: List<Token>) -> Slots {
   Slots { tokens, directory }
 }
 
-pub fn Slots.put(edit self, at: Size, token: Token) {
-  @tokens[at] = token
-  if at % directory_stride == 0 { @directory[at / directory_stride] = token }
-}
+pub Slots is Storage {
+  fn contents(self) -> [Token] { @tokens }
 
-// The block's old and new places may overlap.
-pub fn Slots.move_block(edit self, from: Size, to: Size, count: Size) {
-  @tokens.copy_items(from, to, count)
-  for entry in entries_for(to)..entries_for(to + count) {
-    @directory[entry] = @tokens[entry * directory_stride]
+  fn put(edit self, at: Size, token: Token) {
+    @tokens[at] = token
+    if at % directory_stride == 0 { @directory[at / directory_stride] = token }
+  }
+
+  fn move_block(edit self, from: Size, to: Size, count: Size) {
+    @tokens.copy_items(from, to, count)
+    for entry in entries_for(to)..entries_for(to + count) {
+      @directory[entry] = @tokens[entry * directory_stride]
+    }
   }
 }
 
