@@ -1,0 +1,114 @@
+// Runs nightly batches of several shapes on ten million tokens, and checks each outcome against a
+// plain merge into a second list. It prints how long both took.
+
+import blocklist { Blocklist, Change, Summary, Token }
+import random
+
+const list_size = 10_000_000
+
+// Listed tokens are about this far apart.
+const spacing = 1000
+
+// The token at each index is even, so that an odd one is never listed at first.
+fn starting_tokens(edit rng: random.Rng) -> List<Token> {
+  List.filled_by(list_size, index => Token(index * spacing + 2 * rng.below(spacing / 2)))
+}
+
+// Makes one change in each of `count` equal parts of the list. `choose` gets the part's number and
+// a token that's listed in it.
+fn spread(
+  edit rng: random.Rng,
+  tokens: [Token],
+  count: Size,
+  choose: fn(Int, Token) -> Change,
+) -> List<Change> {
+  part_size = tokens.size / count
+  List.filled_by(count, part => choose(part, tokens[part * part_size + rng.below(part_size)]))
+}
+
+// Adds or removes at random, so that the shift wanders to both sides.
+fn mixed(edit rng: random.Rng, tokens: [Token], count: Size) -> List<Change> {
+  var is_addition = List.filled_by(count, part => part % 2 == 0)
+  rng.shuffle(edit is_addition)
+  spread(edit rng, tokens, count, (part, token) => one_change(is_addition[part], token))
+}
+
+fn one_change(is_addition: Bool, listed: Token) -> Change {
+  if is_addition { :add(listed + 1) } else { :remove(listed) }
+}
+
+// What a terminal with twice the memory could do. `out` already has room.
+fn plain_merge(tokens: [Token], batch: [Change], edit out: List<Token>) {
+  out.clear()
+  var at = 0
+  for change in batch {
+    (first, last) = match change {
+      :add(token) | :remove(token) => (token, token)
+      :remove_range(low, high) => (low, high)
+    }
+
+    while at < tokens.size and tokens[at] <= last {
+      if tokens[at] < first { out.push(tokens[at]) }
+      at += 1
+    }
+
+    if change is :add(token) { out.push(token) }
+  }
+
+  out.extend(tokens[at..])
+}
+
+fn check(holds: Bool, what: Str) {
+  if not holds { panic("wrong at full size: {what}") }
+}
+
+// The list starts with no slot to spare.
+fn run_night(name: Str, tokens: [Token], batch: [Change]) {
+  var list = Blocklist.from_storage(copy tokens, tokens.size), expected = copy tokens
+  start = Clock.monotonic()
+  plain_merge(tokens, batch, edit expected)
+  middle = Clock.monotonic()
+  summary = list.apply(batch)
+  end = Clock.monotonic()
+
+  check(list.tokens() == expected, "the list after {name}")
+  check(list.apply(batch) == Summary {}, "repeating {name}")
+  for at in 0..expected.size by 97 {
+    check(list.is_blocked(expected[at]), "a lookup after {name}")
+  }
+
+  Console.print("{name}: {end - middle} to move {summary.moved}, plain {middle - start}")
+}
+
+fn run_lookups(edit rng: random.Rng, tokens: [Token]) {
+  list = Blocklist.from_storage(copy tokens, tokens.size)
+  cards = List.filled_by(1_000_000, n => tokens[rng.below(tokens.size)] + Token(n % 2))
+  start = Clock.monotonic()
+  blocked = cards.count(card => list.is_blocked(card))
+  elapsed = Clock.monotonic() - start
+
+  check(blocked == cards.size / 2, "lookups")
+  Console.print("a million lookups: {elapsed}")
+}
+
+fn main() {
+  var rng = random.new(1)
+  tokens = starting_tokens(edit rng)
+  for count in [100, 10_000, 100_000, 1_000_000, list_size] {
+    run_night("{count} mixed changes", tokens, mixed(edit rng, tokens, count))
+  }
+
+  to_right = spread(edit rng, tokens, 100_000, (part, token) => one_change(part < 50_000, token))
+  run_night("100000 changes, additions first", tokens, to_right)
+
+  to_left = spread(edit rng, tokens, 100_000, (part, token) => one_change(part >= 50_000, token))
+  run_night("100000 changes, removals first", tokens, to_left)
+
+  ranges = List.filled_by(1000, part => {
+    first = part * (list_size / 1000)
+    Change.remove_range(tokens[first], tokens[first + 2000])
+  })
+
+  run_night("1000 ranges", tokens, ranges)
+  run_lookups(edit rng, tokens)
+}
