@@ -3,6 +3,14 @@
 
 import ./batch { Change, Token }
 
+// The tokens in one 64-byte cache line.
+const line_size = 8
+
+// A search skips too much for the processor to see it as a scan, so each probe would wait for
+// memory. Instead, a search that goes no further than this many tokens prefetches as many as it
+// passed, this far ahead, for the searches that follow it.
+const read_ahead = 2048
+
 // What a change does to the list: the tokens in start..end go, and `inserted` takes their place.
 pub data Splice { start: Size, end: Size, inserted: Token? }
 
@@ -53,7 +61,9 @@ inline fn gallop_forward(tokens: [Token], is_before: fn(Token) -> Bool) -> Size 
   }
 
   high = min(low + stride - 1, tokens.size)
-  low + tokens[low..high].partition_point(is_before)
+  place = low + tokens[low..high].partition_point(is_before)
+  if place <= read_ahead { prefetch(tokens, read_ahead, place) }
+  place
 }
 
 // Gives the same count, searching down from the last.
@@ -65,5 +75,13 @@ inline fn gallop_backward(tokens: [Token], is_before: fn(Token) -> Bool) -> Size
   }
 
   low = max(high - stride + 1, 0)
-  low + tokens[low..high].partition_point(is_before)
+  place = low + tokens[low..high].partition_point(is_before)
+  passed = tokens.size - place
+  if passed <= read_ahead { prefetch(tokens, place - read_ahead, passed) }
+  place
+}
+
+// Starts loading `count` tokens into the cache. It's only a hint, so they may be out of range.
+pub inline fn prefetch(tokens: [Token], from: Int, count: Size) {
+  for offset in 0..count by line_size { tokens.prefetch(from + offset) }
 }

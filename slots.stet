@@ -6,6 +6,7 @@
 
 import ./batch { Token }
 import ./merge { Storage }
+import ./search { prefetch }
 
 // The directory takes 1/256 of the storage's size, and narrows a lookup to 2 KB of it.
 const directory_stride = 256
@@ -49,6 +50,9 @@ pub fn Slots.has(self, size: Size, token: Token) -> Bool {
   pages = @directory[..entries_for(size)].partition_point(key => key <= token)
   if pages == 0 { return false }
   page = @tokens[(pages - 1) * directory_stride..min(pages * directory_stride, size)]
+
+  // Loading the whole page at once is quicker than waiting for each probe in turn.
+  prefetch(page, 0, page.size)
   at = page.partition_point(listed => listed < token)
   at < page.size and page[at] == token
 }
