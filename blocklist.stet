@@ -2,7 +2,7 @@
 
 pub module
 
-import ./batch { is_well_formed, validate }
+import ./batch { adds, is_well_formed, removes, validate }
 import ./merge { merge, merged_size }
 import ./slots { Slots, is_rising }
 
@@ -80,6 +80,16 @@ pub fn Blocklist.apply(edit self, changes: [Change]) -> Summary fails Malformed 
   claim if fails { identical(self, old self) }
   claim never allocates
   claim terminates
+
+  // The list stays in order, no card is unblocked by accident, and none is blocked by accident.
+  tested claim if succeeds and is_rising((old self).tokens()) {
+    is_rising(@tokens())
+      and (every token in (old self).tokens() { @tokens().has(token) != removes(changes, token) })
+      and (every token in @tokens() { (old self).tokens().has(token) or adds(changes, token) })
+      and every change in changes {
+        if change is :add(token) { @tokens().has(token) }
+      }
+  }
 
   validate(changes)
 

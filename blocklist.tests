@@ -51,13 +51,23 @@ test "a bad change at the end of a batch stops all of it, and is reported before
   expect list.tokens() == [10, 20, 30]
 }
 
-// The lists span several pages of the directory, and are often too full for the night's batch.
-test "night after night, the list and its lookups agree with the plain version" (seed: u64) {
-  limit = 1500
+// These lists are short enough for apply's tested claim to be checked at every call.
+test "a short list agrees with the plain version, night after night" (seed: u64) {
+  check_nights(seed, limit: 40, max_spare: 5)
+}
+
+// These span several pages of the directory.
+test "a long list agrees with the plain version, night after night" (seed: u64) {
+  set_time_limit(120s)
+  check_nights(seed, limit: 1500, max_spare: 100)
+}
+
+// Applies random batches over the tokens below `limit`, to a list that's often too full for them.
+fn check_nights(seed: u64, limit: Size, max_spare: Size) {
   var rng = random.new(seed)
   percent = rng.below(101)
   var expected = model.random_tokens(edit rng, limit, percent)
-  capacity = expected.size + rng.below(100)
+  capacity = expected.size + rng.below(max_spare)
   spare = List.filled(capacity - expected.size, Token(rng.below(limit)))
   var list = Blocklist.from_storage(expected + spare, expected.size)
   for _ in 0..4 {
