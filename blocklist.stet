@@ -3,6 +3,7 @@
 pub module
 
 import ./batch { adds, is_well_formed, removes, validate }
+import ./lookup { Ruler, is_listed }
 import ./merge { merge, merged_size }
 import ./slots { Slots, is_rising }
 
@@ -18,7 +19,8 @@ pub type Malformed = batch.Malformed
 pub type Summary = merge.Summary
 
 // The first `size` slots hold the list, and the rest are spare.
-pub type Blocklist { slots: Slots, pub readonly size: Size } where size <= slots.tokens.size
+pub type Blocklist { slots: Slots, ruler: Ruler, pub readonly size: Size }
+  where size <= slots.tokens.size
 
 // The token at this index isn't above the one before it.
 pub data Unsorted { index: Int }
@@ -40,7 +42,7 @@ pub WouldNotFit is Shown {
 pub fn Blocklist.new(capacity: Size) -> Blocklist {
   claim result.size == 0 and result.capacity() == capacity
 
-  Blocklist { slots: Slots.new(List.filled(capacity, Token(0))), size: 0 }
+  Blocklist { slots: Slots.new(List.filled(capacity, Token(0))), ruler: Ruler.flat(), size: 0 }
 }
 
 // Takes over storage whose first `size` slots hold a list, such as one that was saved. The other
@@ -56,7 +58,9 @@ pub fn Blocklist.from_storage(take storage: List<Token>, size: Size) -> Blocklis
     if storage[index - 1] >= storage[index] { fail Unsorted { index } }
   }
 
-  Blocklist { slots: Slots.new(storage), size }
+  slots = Slots.new(storage)
+  ruler = Ruler.new(slots.keys(size))
+  Blocklist { slots, ruler, size }
 }
 
 pub fn Blocklist.capacity(self) -> Size { @slots.tokens.size }
@@ -66,11 +70,11 @@ pub fn Blocklist.tokens(self) -> [Token] { @slots.tokens[..@size] }
 
 // The check at the counter.
 pub fn Blocklist.is_blocked(self, token: Token) -> Bool {
-  claim if is_rising(@tokens()) { result == @tokens().has(token) }
+  tested claim if is_rising(@tokens()) { result == @tokens().has(token) }
   claim never panics
   claim never allocates
 
-  @slots.has(@size, token)
+  is_listed(@slots, @size, @ruler, token)
 }
 
 // Applies a whole batch, or none of it. Each change has to lie wholly above the one before it. Only
@@ -101,5 +105,6 @@ pub fn Blocklist.apply(edit self, changes: [Change]) -> Summary fails Malformed 
 
   summary = merge(edit @slots, @size, changes)
   @size += summary.added - summary.removed
+  @ruler = Ruler.new(@slots.keys(@size))
   summary
 }

@@ -4,7 +4,7 @@
 import ./batch { Change, Token }
 
 // The tokens in one 64-byte cache line.
-const line_size = 8
+pub const line_size = 8
 
 // A search skips too much for the processor to see it as a scan, so each probe would wait for
 // memory. Instead, a search that goes no further than this many tokens prefetches as many as it

@@ -6,10 +6,9 @@
 
 import ./batch { Token }
 import ./merge { Storage }
-import ./search { prefetch }
 
 // The directory takes 1/256 of the storage's size, and narrows a lookup to 2 KB of it.
-const directory_stride = 256
+pub const directory_stride = 256
 
 // The directory covers the spare slots too, so it needs no care when the list grows or shrinks.
 pub type Slots { pub readonly tokens: List<Token>, directory: List<Token> }
@@ -42,19 +41,11 @@ pub Slots is Storage {
   }
 }
 
-// Says whether a token is in the first `size` slots, which have to be sorted.
-pub fn Slots.has(self, size: Size, token: Token) -> Bool {
+// The first token of each page of a list that has `size` tokens.
+pub inline fn Slots.keys(self, size: Size) -> [Token] {
   require size <= @tokens.size
-  claim if is_rising(@tokens[..size]) { result == @tokens[..size].has(token) }
 
-  pages = @directory[..entries_for(size)].partition_point(key => key <= token)
-  if pages == 0 { return false }
-  page = @tokens[(pages - 1) * directory_stride..min(pages * directory_stride, size)]
-
-  // Loading the whole page at once is quicker than waiting for each probe in turn.
-  prefetch(page, 0, page.size)
-  at = page.partition_point(listed => listed < token)
-  at < page.size and page[at] == token
+  @directory[..entries_for(size)]
 }
 
 // Sorted, with no token twice.

@@ -1,13 +1,5 @@
 fn evens(count: Size) -> Slots { Slots.new(List.filled_by(count, i => u64(2 * i + 2))) }
 
-test "a lookup finds just the listed tokens, wherever the list ends in a page" {
-  slots = evens(600)
-  size = each(0, 1, 255, 256, 257, 511, 512, 513, 600)
-  for n in 0..1210 {
-    expect slots.has(size, u64(n)) == (n % 2 == 0 and 2 <= n <= 2 * size)
-  }
-}
-
 test "writing a slot refreshes its directory entry" {
   var slots = evens(600)
   slots.put(255, 1)
