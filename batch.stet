@@ -19,6 +19,24 @@ pub fn Change.last(self) -> Token {
   }
 }
 
+// The change that follows the one at `index`, or the last one again.
+//
+// A hot loop keeps its change in a variable, and ends each pass by calling this. `first()` is then
+// free, whereas on a change that's still in the batch it compiles to a branch that can't be
+// predicted.
+pub inline fn change_after(batch: [Change], index: Size) -> Change {
+  require index < batch.size
+
+  batch[min(index + 1, batch.size - 1)]
+}
+
+// The same, for a loop that goes backward.
+pub inline fn change_before(batch: [Change], index: Size) -> Change {
+  require index < batch.size
+
+  batch[max(index - 1, 0)]
+}
+
 // Each case holds the index of the first bad change in the batch.
 pub type Malformed = reversed_range(Int) | out_of_order(Int)
 
@@ -31,19 +49,26 @@ pub Malformed is Shown {
   }
 }
 
-// Fails unless every change lies wholly above the one before it.
-pub fn validate(batch: [Change]) fails Malformed {
-  claim succeeds == is_well_formed(batch)
+// Fails unless every change lies wholly above the one before it. Returns how many are additions.
+pub fn validate(batch: [Change]) -> Size fails Malformed {
+  tested claim succeeds == is_well_formed(batch)
 
   // No batch that's accepted can both block a card and unblock it.
-  claim if succeeds {
+  tested claim if succeeds {
     every token: Token { not (adds(batch, token) and removes(batch, token)) }
   }
 
-  for index, change in batch {
+  if batch.is_empty() { return 0 }
+  var change = batch[0], highest = Token(0), additions = 0
+  for index in 0..batch.size {
     if change.first() > change.last() { fail :reversed_range(index) }
-    if index > 0 and change.first() <= batch[index - 1].last() { fail :out_of_order(index) }
+    if change.first() <= highest and index > 0 { fail :out_of_order(index) }
+    highest = change.last()
+    additions += Int(change is :add(_))
+    change = change_after(batch, index)
   }
+
+  additions
 }
 
 pub spec fn is_well_formed(batch: [Change]) -> Bool {

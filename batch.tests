@@ -3,6 +3,8 @@ const highest = u64.max_value()
 expect validate([]) succeeds
 expect validate([:add(0), :remove(1), :remove_range(2, 2), :remove_range(3, highest)]) succeeds
 
+expect validate([:add(0), :remove(1), :add(2), :remove_range(3, 4)]) == 2
+
 test "a range can't end before it starts" {
   expect validate([:add(1), :remove_range(5, 4)]) fails :reversed_range(1)
 }

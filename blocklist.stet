@@ -4,7 +4,7 @@ pub module
 
 import ./batch { adds, is_well_formed, removes, validate }
 import ./lookup { Ruler, is_listed }
-import ./merge { merge, merged_size }
+import ./merge { merge, size_over_limit }
 import ./slots { Slots, is_rising }
 
 pub type Token = batch.Token
@@ -80,7 +80,7 @@ pub fn Blocklist.is_blocked(self, token: Token) -> Bool {
 // Applies a whole batch, or none of it. Each change has to lie wholly above the one before it. Only
 // the final size has to fit, so a full list can take additions that the same batch makes room for.
 pub fn Blocklist.apply(edit self, changes: [Change]) -> Summary fails Malformed | WouldNotFit {
-  claim (fails Malformed) == not is_well_formed(changes)
+  tested claim (fails Malformed) == not is_well_formed(changes)
   claim if fails { identical(self, old self) }
   claim never allocates
   claim terminates
@@ -95,12 +95,9 @@ pub fn Blocklist.apply(edit self, changes: [Change]) -> Summary fails Malformed 
       }
   }
 
-  validate(changes)
-
-  // The exact size takes a search for each change, so it's only worked out if it could matter.
-  if changes.count(change => change is :add(_)) > @capacity() - @size {
-    needed = merged_size(@tokens(), changes)
-    if needed > @capacity() { fail WouldNotFit { needed, capacity: @capacity() } }
+  additions = validate(changes)
+  if size_over_limit(@tokens(), changes, additions, @capacity()) is some(needed) {
+    fail WouldNotFit { needed, capacity: @capacity() }
   }
 
   summary = merge(edit @slots, @size, changes)

@@ -7,7 +7,7 @@
 import hint
 import masks
 import ./batch { Token }
-import ./search { line_size, prefetch }
+import ./cache { line_size, prefetch_all }
 import ./slots { Slots, directory_stride, is_rising }
 
 // Among random tokens, a guess within a page is about 6 slots out, so a window of this many slots
@@ -90,7 +90,7 @@ fn search_page(page: [Token], token: Token) -> Bool {
   hint.no_inline()
 
   // Loading the whole page at once is quicker than waiting for each probe in turn.
-  prefetch(page, 0, page.size)
+  prefetch_all(page)
   at = page.partition_point(listed => listed < token)
   at < page.size and page[at] == token
 }

@@ -11,13 +11,16 @@
 // that haven't been read, so it waits, along with those that follow it, until removals cancel the
 // shift or the list ends. That run of stretches is then moved from its top down.
 
-import ./batch { Change, Token }
+import hint
+import ./batch { Change, Token, change_after, change_before }
 import ./search { locate_backward, locate_forward }
 
 // Every write of a merge goes through this, so that tests can watch each one.
 pub trait Storage {
   contents(self) -> [Token]
-  put(edit self, at: Size, token: Token)
+
+  // Writes the token if `count` is 1, and nothing if it's 0.
+  put(edit self, at: Size, token: Token, count: Size)
 
   // The block's old and new places may overlap.
   move_block(edit self, from: Size, to: Size, count: Size)
@@ -26,84 +29,96 @@ pub trait Storage {
 // How many tokens a batch added and removed, and how many survivors it had to move.
 pub data Summary { added: Size = 0, removed: Size = 0, moved: Size = 0 }
 
-// The size that a list would have after a well-formed batch.
-pub fn merged_size(tokens: [Token], batch: [Change]) -> Size {
-  var size = tokens.size, searched = 0
-  for change in batch {
+// The size that a list would have after a well-formed batch, if that's more than `limit`.
+pub simd fn size_over_limit(
+  tokens: [Token],
+  batch: [Change],
+  additions: Size,
+  limit: Size,
+) -> Size? {
+  // This starts as if every addition were new and nothing were removed, and each search can only
+  // lower it. So they stop as soon as it's low enough, which may be before the first.
+  var size = tokens.size + additions
+  if size <= limit { return none }
+  if batch.is_empty() { return size }
+  var change = batch[0], searched = 0
+  for index in 0..batch.size {
     splice = locate_forward(tokens, searched, change)
-    searched = splice.end
-    size += Int(splice.inserted is not none) - (splice.end - splice.start)
+    searched = splice.resume
+    size -= Int(change is :add(_)) - splice.inserted + (splice.end - splice.start)
+    if size <= limit { return none }
+    change = change_after(batch, index)
   }
 
   size
 }
 
 // The batch has to be well formed, and the merged list has to fit in the storage.
-pub fn merge<S: Storage>(edit storage: S, size: Size, batch: [Change]) -> Summary {
-  var summary = Summary {}
+pub simd fn merge<S: Storage>(edit storage: S, size: Size, batch: [Change]) -> Summary {
+  require size <= storage.contents().size
+
+  if batch.is_empty() { return Summary {} }
 
   // The current stretch starts at `source`, and belongs at `target`.
   var source = 0, target = 0, searched = 0
 
-  // While target > source, a run is waiting, which began at this change and this slot.
-  var run_change = 0, run_slot = 0
+  // While target > source, a run is waiting, which began at this change.
+  var run_start = 0
 
-  for index, change in batch {
+  var change = batch[0], added = 0, unmoved = 0
+  for index in 0..batch.size {
     splice = locate_forward(storage.contents()[..size], searched, change)
-    searched = splice.end
-    if splice.does_nothing() { continue }
+    searched = splice.resume
+    if not splice.does_nothing() {
+      length = splice.start - source
+      if target < source {
+        storage.move_block(source, target, length)
+        storage.put(target + length, change.first(), splice.inserted)
+      } else if target == source {
+        hint.cold_path()
+        unmoved += length
+        run_start = index
+      } else if target + length <= splice.end {
+        hint.cold_path()
+        shift_right(edit storage, batch[run_start..index], splice.start, target + length)
+      }
 
-    length = splice.start - source
-    is_waiting = target > source
-    if target != source { summary.moved += length }
-    if target < source { storage.move_block(source, target, length) }
-    target += length
-    source = splice.end
-    summary.removed += splice.end - splice.start
-
-    if splice.inserted is some(token) {
-      if target < source { storage.put(target, token) }
-      if target == source { (run_change, run_slot) = (index, source) }
-      target += 1
-      summary.added += 1
-    } else if is_waiting and target <= source {
-      shift_right(edit storage, batch[run_change..index], run_slot, splice.start, target)
+      added += splice.inserted
+      target += length + splice.inserted
+      source = splice.end
     }
+
+    change = change_after(batch, index)
   }
 
   length = size - source
-  if target != source { summary.moved += length }
   if target < source { storage.move_block(source, target, length) }
+  if target == source { unmoved += length }
   if target > source {
-    shift_right(edit storage, batch[run_change..], run_slot, size, target + length)
+    shift_right(edit storage, batch[run_start..], size, target + length)
   }
 
-  summary
+  survivors = target + length - added
+  Summary { added, removed: size - survivors, moved: survivors - unmoved }
 }
 
-// Applies a run's changes to the tokens in start..end, from the top down, so that they end at
+// Applies a run's changes to the tokens below `end`, from the top down, so that they end at
 // `target_end`. Their places are found again, since there's no memory to keep them in.
-fn shift_right<S: Storage>(
-  edit storage: S,
-  run: [Change],
-  start: Size,
-  end: Size,
-  target_end: Size,
-) {
+simd fn shift_right<S: Storage>(edit storage: S, run: [Change], end: Size, target_end: Size) {
   // The current stretch ends at `source`, and should end at `target`.
   var source = end, target = target_end, searched = end
-  for change in reverse run {
-    splice = locate_backward(storage.contents()[..searched], start, change)
-    searched = splice.start
-    if splice.does_nothing() { continue }
-
-    length = source - splice.end
-    target -= length
-    storage.move_block(splice.end, target, length)
-    source = splice.start
-    if splice.inserted is some(token) {
-      target -= 1
-      storage.put(target, token)
+  var change = run[run.size - 1]
+  for index in reverse 0..run.size {
+    splice = locate_backward(storage.contents()[..end], searched, change)
+    searched = splice.resume
+    if not splice.does_nothing() {
+      length = source - splice.end
+      storage.move_block(splice.end, target - length, length)
+      source = splice.start
+      target -= length + splice.inserted
+      storage.put(target, change.first(), splice.inserted)
     }
+
+    change = change_before(run, index)
   }
 }

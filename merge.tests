@@ -9,7 +9,8 @@ type Recorder { slots: List<Token>, writes: List<Write> = [] }
 Recorder is Storage {
   fn contents(self) -> [Token] { @slots }
 
-  fn put(edit self, at: Size, token: Token) {
+  fn put(edit self, at: Size, token: Token, count: Size) {
+    if count == 0 { return }
     @slots[at] = token
     @writes.push(:token(token, at))
   }
@@ -24,7 +25,11 @@ Recorder is Storage {
 // plain version, and returns the writes.
 fn checked_merge(before: [Token], batch: [Change]) -> List<Write> {
   after = model.updated(before, batch)
-  expect merged_size(before, batch) == after.size
+  additions = batch.count(change => change is :add(_))
+  expect size_over_limit(before, batch, additions, after.size) is none
+  if after.size > 0 {
+    expect size_over_limit(before, batch, additions, after.size - 1) == after.size
+  }
 
   var storage = Recorder { slots: copy before }
   storage.slots.grow_to(after.size, 0)

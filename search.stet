@@ -1,87 +1,138 @@
 // Finds where a change falls in a sorted list, by searching in strides that double. A search takes
 // about 2 log d probes to go d tokens, so the closer a batch's changes are, the less each costs.
+//
+// A search doesn't need the slots to be in order. It only needs those before a change's place to
+// hold lower tokens, and the rest not to, which stays true all through a merge.
 
+import hint
 import ./batch { Change, Token }
+import ./cache { line_size, read_ahead_down, read_ahead_up, row_size, test_line }
 
-// The tokens in one 64-byte cache line.
-pub const line_size = 8
-
-// A search skips too much for the processor to see it as a scan, so each probe would wait for
-// memory. Instead, a search that goes no further than this many tokens prefetches as many as it
-// passed, this far ahead, for the searches that follow it.
-const read_ahead = 2048
-
-// What a change does to the list: the tokens in start..end go, and `inserted` takes their place.
-pub data Splice { start: Size, end: Size, inserted: Token? }
+// What a change does to the list: the tokens in start..end go, and `inserted` is 1 if the change's
+// own token takes their place. It's a count so that a merge can add it, and needn't branch on it.
+//
+// The search for the next change goes on from `resume`, which is usually an edge of the line that
+// `start` is in. That's known sooner, so one search can begin while the last is finishing.
+pub data Splice { start: Int, end: Int, inserted: Int, resume: Int }
 
 // Adding a token that's listed does nothing, and nor does removing one that isn't.
-pub fn Splice.does_nothing(self) -> Bool { @start == @end and @inserted is none }
+pub inline fn Splice.does_nothing(self) -> Bool { @end + @inserted == @start }
 
 // Locates a change that lies at or after `from`. Tokens before `from` aren't read.
 pub inline fn locate_forward(tokens: [Token], from: Size, change: Change) -> Splice {
-  first = change.first()
-  start = from + gallop_forward(tokens[from..], token => token < first)
-  if change is :remove_range(_, last) {
-    end = start + gallop_forward(tokens[start..], token => token <= last)
-    return Splice { start, end, inserted: none }
+  token = change.first()
+  if tokens.size - from < row_size {
+    hint.cold_path()
+    at = from + count_below(tokens[from..], token)
+    return splice_at(tokens, at, change, resume: at)
   }
 
-  splice_one(tokens, start, change)
+  row = gallop_forward(tokens, from, listed => listed < token)
+  read_ahead_up(tokens, from, row)
+  line = line_in_row(tokens, row, token)
+  splice_at(tokens, place_in_line(tokens, line, token), change, resume: line)
 }
 
-// Locates a change that lies at or after `from`, searching down from the end of `tokens`. Tokens
-// before `from` aren't read.
+// Locates a change that lies at or before `from`, searching down.
 pub inline fn locate_backward(tokens: [Token], from: Size, change: Change) -> Splice {
-  first = change.first()
-  if change is :remove_range(_, last) {
-    end = from + gallop_backward(tokens[from..], token => token <= last)
-    start = from + gallop_backward(tokens[from..end], token => token < first)
-    return Splice { start, end, inserted: none }
+  token = change.first()
+  if from < row_size {
+    hint.cold_path()
+    at = count_below(tokens[..from], token)
+    return splice_at(tokens, at, change, resume: at)
   }
 
-  splice_one(tokens, from + gallop_backward(tokens[from..], token => token < first), change)
+  row = gallop_backward(tokens, from, listed => listed < token)
+  read_ahead_down(tokens, from, row + row_size)
+  line = line_in_row(tokens, row, token)
+  splice_at(tokens, place_in_line(tokens, line, token), change, resume: line + line_size)
 }
 
-// The splice for a change to a single token, whose place in the list is `at`.
-inline fn splice_one(tokens: [Token], at: Size, change: Change) -> Splice {
-  is_listed = at < tokens.size and tokens[at] == change.first()
-  if change is :add(token) {
-    Splice { start: at, end: at, inserted: if is_listed { none } else { token } }
-  } else {
-    Splice { start: at, end: at + Int(is_listed), inserted: none }
-  }
-}
+// Searches up for the place where tokens stop passing a test. Returns the start of a row that has
+// that place inside it or at one of its ends.
+inline fn gallop_forward(tokens: [Token], from: Size, is_before: fn(Token) -> Bool) -> Size {
+  require from + row_size <= tokens.size
 
-// Counts the tokens at the front that pass a test, searching up from the first.
-inline fn gallop_forward(tokens: [Token], is_before: fn(Token) -> Bool) -> Size {
-  var low = 0, stride = 1
-  while stride <= tokens.size - low and is_before(tokens[low + stride - 1]) {
+  var low = from, stride = row_size
+  while is_before(tokens[low + stride - 1]) {
     low += stride
     stride *= 2
+    if stride > tokens.size - low {
+      hint.cold_path()
+      return min(low + tokens[low..].partition_point(is_before), tokens.size - row_size)
+    }
   }
 
-  high = min(low + stride - 1, tokens.size)
-  place = low + tokens[low..high].partition_point(is_before)
-  if place <= read_ahead { prefetch(tokens, read_ahead, place) }
-  place
+  halve(tokens, low, stride, is_before)
 }
 
-// Gives the same count, searching down from the last.
-inline fn gallop_backward(tokens: [Token], is_before: fn(Token) -> Bool) -> Size {
-  var high = tokens.size, stride = 1
-  while stride <= high and not is_before(tokens[high - stride]) {
+// Does the same, searching down.
+inline fn gallop_backward(tokens: [Token], from: Size, is_before: fn(Token) -> Bool) -> Size {
+  require row_size <= from <= tokens.size
+
+  var high = from, stride = row_size
+  while not is_before(tokens[high - stride]) {
     high -= stride
     stride *= 2
+    if stride > high {
+      hint.cold_path()
+      return max(tokens[..high].partition_point(is_before) - row_size, 0)
+    }
   }
 
-  low = max(high - stride + 1, 0)
-  place = low + tokens[low..high].partition_point(is_before)
-  passed = tokens.size - place
-  if passed <= read_ahead { prefetch(tokens, place - read_ahead, passed) }
-  place
+  halve(tokens, high - stride, stride, is_before)
 }
 
-// Starts loading `count` tokens into the cache. It's only a hint, so they may be out of range.
-pub inline fn prefetch(tokens: [Token], from: Int, count: Size) {
-  for offset in 0..count by line_size { tokens.prefetch(from + offset) }
+// Narrows the last stride down to one row.
+inline fn halve(tokens: [Token], from: Size, stride: Size, is_before: fn(Token) -> Bool) -> Size {
+  require row_size <= stride, from + stride <= tokens.size
+
+  var low = from, span = stride
+  while span >= 2 * row_size {
+    span >>= 1
+    low += if is_before(tokens[low + span - 1]) { span } else { 0 }
+  }
+
+  low
+}
+
+// The start of the line that has a token's place, in a row that has it.
+inline fn line_in_row(tokens: [Token], row: Size, token: Token) -> Size {
+  var lines = 0
+  for line in 1..row_size / line_size { lines += Int(tokens[row + line * line_size - 1] < token) }
+  row + lines * line_size
+}
+
+inline fn place_in_line(tokens: [Token], line: Size, token: Token) -> Size {
+  line + test_line(tokens, line, listed => listed < token).count_ones()
+}
+
+fn count_below(tokens: [Token], token: Token) -> Size {
+  hint.no_inline()
+  tokens.partition_point(listed => listed < token)
+}
+
+// The splice for a change whose place in the list is `at`.
+inline fn splice_at(tokens: [Token], at: Size, change: Change, resume: Size) -> Splice {
+  if change is :remove_range(_, last) {
+    hint.cold_path()
+    return Splice { start: at, end: at + count_up_to(tokens[at..], last), inserted: 0, resume }
+  }
+
+  listed = Int(at < tokens.size and tokens[at] == change.first())
+  addition = Int(change is :add(_))
+  Splice {
+    start: at,
+    end: at + (listed & (1 - addition)),
+    inserted: addition & (1 - listed),
+    resume,
+  }
+}
+
+// Counts the tokens at the front that are no higher than `last`.
+fn count_up_to(tokens: [Token], last: Token) -> Size {
+  hint.no_inline()
+  if tokens.size < row_size { return tokens.partition_point(token => token <= last) }
+  row = gallop_forward(tokens, 0, token => token <= last)
+  row + tokens[row..row + row_size].partition_point(token => token <= last)
 }

@@ -5,6 +5,7 @@
 // usually while their slots are still in the cache.
 
 import ./batch { Token }
+import ./cache { move_tokens, put_token }
 import ./merge { Storage }
 
 // The directory takes 1/256 of the storage's size, and narrows a lookup to 2 KB of it.
@@ -28,15 +29,17 @@ pub fn Slots.new(take tokens: List<Token>) -> Slots {
 pub Slots is Storage {
   fn contents(self) -> [Token] { @tokens }
 
-  fn put(edit self, at: Size, token: Token) {
-    @tokens[at] = token
-    if at % directory_stride == 0 { @directory[at / directory_stride] = token }
+  inline fn put(edit self, at: Size, token: Token, count: Size) {
+    put_token(edit @tokens, at, token, count)
+    if at % directory_stride == 0 and count > 0 { @directory[at / directory_stride] = token }
   }
 
-  fn move_block(edit self, from: Size, to: Size, count: Size) {
-    @tokens.copy_items(from, to, count)
-    for entry in entries_for(to)..entries_for(to + count) {
+  inline fn move_block(edit self, from: Size, to: Size, count: Size) {
+    move_tokens(edit @tokens, from, to, count)
+    var entry = entries_for(to)
+    while entry * directory_stride < to + count {
       @directory[entry] = @tokens[entry * directory_stride]
+      entry += 1
     }
   }
 }

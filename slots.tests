@@ -2,10 +2,11 @@ fn evens(count: Size) -> Slots { Slots.new(List.filled_by(count, i => u64(2 * i 
 
 test "writing a slot refreshes its directory entry" {
   var slots = evens(600)
-  slots.put(255, 1)
-  slots.put(257, 1)
+  slots.put(255, 1, 1)
+  slots.put(257, 1, 1)
+  slots.put(256, 1, 0)
   expect slots.directory == [2, 514, 1026]
-  slots.put(256, 7)
+  slots.put(256, 7, 1)
   expect slots.directory == [2, 7, 1026]
 }
 
