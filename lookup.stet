@@ -5,9 +5,8 @@
 // that aren't evenly spread can make a lookup slower, but can't change its answer.
 
 import hint
-import masks
 import ./batch { Token }
-import ./cache { line_size, prefetch_all }
+import ./cache { line_size, prefetch_all, test_line }
 import ./slots { Slots, directory_stride, is_rising }
 
 // Among random tokens, a guess within a page is about 6 slots out, so a window of this many slots
@@ -45,38 +44,59 @@ pub simd fn is_listed(slots: Slots, size: Size, ruler: Ruler, token: Token) -> B
 
   tokens = slots.tokens[..size]
   keys = slots.keys(size)
-  pages = count_pages(keys, ruler, token)
-  if pages == 0 { return false }
-  page_start = (pages - 1) * directory_stride
-  if pages < keys.size and keys[pages - 1] <= token < keys[pages] {
-    guess = page_start + guess_in_page(keys[pages - 1], keys[pages], token)
-    start = (guess - (window_size - line_size) / 2) & ~(line_size - 1)
-    if 0 <= start <= size - window_size {
-      window = tokens[start..start + window_size]
-      if window[0] <= token <= window[window_size - 1] {
-        return masks.bitmask_x32(k => window[k] == token) != 0
-      }
-    }
-  }
-
-  search_page(tokens[page_start..min(page_start + directory_stride, size)], token)
+  page = guess_page(keys, ruler, token) else return search_directory(tokens, keys, token)
+  guess_window(tokens, keys, page, token)
 }
 
-// Counts the pages that start at or below a token.
-inline fn count_pages(keys: [Token], ruler: Ruler, token: Token) -> Size {
+// The page that a token belongs in, if the ruler leads to it. It's never the last one.
+inline fn guess_page(keys: [Token], ruler: Ruler, token: Token) -> Int? {
   mark = ruler.mark(token)
   rough = (mark - ruler.first_mark).floor_div(marks_per_page)
-  if 0 <= rough < keys.size {
-    // Measuring again from a key that's close by gives the nearest key, nearly always.
-    nearest =
-      rough + (mark - ruler.mark(keys[rough]) + marks_per_page / 2).floor_div(marks_per_page)
-    if 1 <= nearest < keys.size - 1 {
-      pages = nearest + Int(keys[nearest] <= token)
-      if keys[pages - 1] <= token < keys[pages] { return pages }
-    }
+  if not (0 <= rough < keys.size) { return none }
+
+  // Measuring again from a key that's close by gives the nearest key, nearly always.
+  distance = mark - ruler.mark(keys[rough])
+  nearest = rough + (distance + marks_per_page / 2).floor_div(marks_per_page)
+  if not (1 <= nearest < keys.size - 1) { return none }
+  page = nearest - Int(token < keys[nearest])
+  if keys[page] <= token < keys[page + 1] { page } else { none }
+}
+
+simd fn search_directory(tokens: [Token], keys: [Token], token: Token) -> Bool {
+  hint.no_inline()
+  pages = keys.partition_point(key => key <= token)
+  if pages == 0 { return false }
+  if pages == keys.size { return search_page(tokens, pages - 1, token) }
+  guess_window(tokens, keys, pages - 1, token)
+}
+
+// Looks for a token that belongs in this page, first in the few lines where it's likely to be.
+inline fn guess_window(tokens: [Token], keys: [Token], page: Size, token: Token) -> Bool {
+  require page + 1 < keys.size, keys[page] <= token < keys[page + 1]
+
+  guess = page * directory_stride + guess_in_page(keys[page], keys[page + 1], token)
+  start = (guess - (window_size - line_size) / 2) & ~(line_size - 1)
+  if check_window(tokens, start, token) is some(answer) { return answer }
+
+  // The place is then nearly always just outside. A line of overlap leaves no gap between the two.
+  step = window_size - line_size
+  beside = if tokens.get(start) is some(lowest) and token < lowest {
+    start - step
+  } else {
+    start + step
   }
 
-  keys.partition_point(key => key <= token)
+  check_window(tokens, beside, token) else search_page(tokens, page, token)
+}
+
+// Says whether a token is listed, if the window at `start` settles that.
+inline fn check_window(tokens: [Token], start: Int, token: Token) -> Bool? {
+  if not (0 <= start <= tokens.size - window_size) { return none }
+  for line in 0..window_size / line_size {
+    if test_line(tokens, start + line * line_size, listed => listed == token) != 0 { return true }
+  }
+
+  if tokens[start] < token < tokens[start + window_size - 1] { false } else { none }
 }
 
 // Where a token would be in a page whose tokens rose evenly from `first` to `next`.
@@ -86,11 +106,12 @@ inline fn guess_in_page(first: Token, next: Token, token: Token) -> Int {
   Int((token - first) / ((next - first - 1) / directory_stride + 1))
 }
 
-fn search_page(page: [Token], token: Token) -> Bool {
+fn search_page(tokens: [Token], page: Size, token: Token) -> Bool {
   hint.no_inline()
+  contents = tokens[page * directory_stride..min((page + 1) * directory_stride, tokens.size)]
 
   // Loading the whole page at once is quicker than waiting for each probe in turn.
-  prefetch_all(page)
-  at = page.partition_point(listed => listed < token)
-  at < page.size and page[at] == token
+  prefetch_all(contents)
+  at = contents.partition_point(listed => listed < token)
+  at < contents.size and contents[at] == token
 }
