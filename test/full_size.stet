@@ -1,7 +1,8 @@
 // Runs nightly batches of several shapes on ten million tokens, and checks each outcome against a
-// plain merge into a second list. It prints how long both took.
+// plain merge into a second list. It prints how long both took. Then it does the same for many
+// short lists, since only a built program runs the real vector instructions.
 
-import blocklist { Blocklist, Change, Summary, Token }
+import blocklist { Blocklist, Change, Summary, Token, WouldNotFit }
 import random
 
 const list_size = 10_000_000
@@ -91,6 +92,61 @@ fn run_lookups(edit rng: random.Rng, tokens: [Token]) {
   Console.print("a million lookups: {elapsed}")
 }
 
+// Gaps of every size up to 2^bits, which are sometimes alike and sometimes far from it.
+fn random_gap(edit rng: random.Rng, bits: Size, is_even: Bool) -> Token {
+  Token(1 + rng.below(1 << if is_even { bits } else { rng.below(bits + 1) }))
+}
+
+// Each batch has its own density and its own share of additions.
+fn random_batch(edit rng: random.Rng, tokens: [Token]) -> List<Change> {
+  (max_step, percent_added) = (1 << rng.below(13), rng.below(101))
+  var batch = List<Change>(), at = rng.below(max_step)
+  while at + 1 < tokens.size {
+    // This is listed, or else in the gap above a token that is.
+    token = tokens[at] + if rng.below(2) == 0 { 0 } else { (tokens[at + 1] - tokens[at]) / 2 }
+    if rng.below(100) < percent_added {
+      batch.push(:add(token))
+    } else if rng.below(20) > 0 {
+      batch.push(:remove(token))
+    } else {
+      at = min(at + 1 + rng.below(max_step), tokens.size - 1)
+      batch.push(:remove_range(token, tokens[at]))
+    }
+
+    at += 1 + rng.below(max_step)
+  }
+
+  batch
+}
+
+fn run_short_list(edit rng: random.Rng) {
+  (size, bits, is_even) = (rng.below(1 << rng.below(15)), rng.below(50), rng.below(2) == 0)
+  var expected = List<Token>(), after = List<Token>()
+  for _ in 0..size {
+    expected.push((expected.last() else 0) + random_gap(edit rng, bits, is_even))
+  }
+
+  spare = List.filled(rng.below(1 << rng.below(10)), rng.next())
+  var list = Blocklist.from_storage(expected + spare, size)
+  for _ in 0..5 {
+    batch = random_batch(edit rng, expected)
+    plain_merge(expected, batch, edit after)
+    var needed: Size? = none
+    _ = list.apply(batch) catch refusal {
+      check(refusal is WouldNotFit(_), "a well-formed batch")
+      if refusal is WouldNotFit(too_large) { needed = too_large.needed }
+    }
+
+    check(needed == if after.size > list.capacity() { after.size } else { none }, "a batch's fit")
+    if needed is none { swap(edit expected, edit after) }
+    check(list.tokens() == expected, "a short list")
+    for at, token in expected {
+      check(list.is_blocked(token), "a blocked card")
+      check(list.is_blocked(token + 1) == (expected.get(at + 1) == token + 1), "the next card up")
+    }
+  }
+}
+
 fn main() {
   var rng = random.new(1)
   tokens = starting_tokens(edit rng)
@@ -111,4 +167,5 @@ fn main() {
 
   run_night("1000 ranges", tokens, ranges)
   run_lookups(edit rng, tokens)
+  for _ in 0..5000 { run_short_list(edit rng) }
 }
