@@ -51,16 +51,20 @@ pub Malformed is Shown {
 
 // Fails unless every change lies wholly above the one before it. Returns how many are additions.
 pub fn validate(batch: [Change]) -> Size fails Malformed {
-  tested claim succeeds == is_well_formed(batch)
+  claim succeeds == is_well_formed(batch)
 
   // No batch that's accepted can both block a card and unblock it.
-  tested claim if succeeds {
+  claim if succeeds {
     every token: Token { not (adds(batch, token) and removes(batch, token)) }
   }
 
   if batch.is_empty() { return 0 }
   var change = batch[0], highest = Token(0), additions = 0
   for index in 0..batch.size {
+    invariant if index < batch.size { change == batch[index] }
+    invariant if index > 0 { highest == batch[index - 1].last() }
+    invariant is_well_formed(batch[..index])
+
     if change.first() > change.last() { fail :reversed_range(index) }
     if change.first() <= highest and index > 0 { fail :out_of_order(index) }
     highest = change.last()

@@ -70,7 +70,7 @@ pub fn Blocklist.tokens(self) -> [Token] { @slots.tokens[..@size] }
 
 // The check at the counter.
 pub fn Blocklist.is_blocked(self, token: Token) -> Bool {
-  tested claim if is_rising(@tokens()) { result == @tokens().has(token) }
+  claim if is_rising(@tokens()) { result == @tokens().has(token) }
   claim never panics
   claim never allocates
 
@@ -80,7 +80,7 @@ pub fn Blocklist.is_blocked(self, token: Token) -> Bool {
 // Applies a whole batch, or none of it. Each change has to lie wholly above the one before it. Only
 // the final size has to fit, so a full list can take additions that the same batch makes room for.
 pub fn Blocklist.apply(edit self, changes: [Change]) -> Summary fails Malformed | WouldNotFit {
-  tested claim (fails Malformed) == not is_well_formed(changes)
+  claim (fails Malformed) == not is_well_formed(changes)
   claim if fails { identical(self, old self) }
   claim never allocates
   claim terminates

@@ -35,6 +35,13 @@ pub inline fn test_line(tokens: [Token], at: Size, passes: fn(Token) -> Bool) ->
   bits
 }
 
+pub inline fn line_has(tokens: [Token], at: Size, token: Token) -> Bool {
+  require at + line_size <= tokens.size
+  claim result == any i in at..at + line_size { tokens[i] == token }
+
+  test_line(tokens, at, listed => listed == token) != 0
+}
+
 // Writes a token if `count` is 1, and nothing if it's 0, without a branch.
 pub inline fn put_token(edit tokens: [Token], at: Size, token: Token, count: Size) {
   require count <= 1
@@ -45,6 +52,8 @@ pub inline fn put_token(edit tokens: [Token], at: Size, token: Token, count: Siz
 // Does what `copy_items` does. That branches on a block's length, which a merge's blocks make
 // impossible to predict, whereas this treats every length up to a row alike.
 pub inline fn move_tokens(edit tokens: [Token], from: Size, to: Size, count: Size) {
+  claim is_same_outside(tokens, old tokens, to, to + count)
+
   if max(from, to) + count + row_size > tokens.size {
     tokens.copy_items(from, to, count)
     return
@@ -55,6 +64,8 @@ pub inline fn move_tokens(edit tokens: [Token], from: Size, to: Size, count: Siz
   var left = count
   if to < from {
     while left > row_size {
+      invariant left <= count and is_same_outside(tokens, old tokens, to, to + count)
+
       if is_long { prefetch_share(tokens, from + count - left + band_size) }
       move_row(edit tokens, from + count - left, to + count - left, row_size)
       left -= row_size
@@ -63,6 +74,8 @@ pub inline fn move_tokens(edit tokens: [Token], from: Size, to: Size, count: Siz
     move_row(edit tokens, from + count - left, to + count - left, left)
   } else {
     while left > row_size {
+      invariant left <= count and is_same_outside(tokens, old tokens, to, to + count)
+
       left -= row_size
       if is_long { prefetch_share(tokens, from + left - band_size) }
       move_row(edit tokens, from + left, to + left, row_size)
@@ -72,10 +85,17 @@ pub inline fn move_tokens(edit tokens: [Token], from: Size, to: Size, count: Siz
   }
 }
 
+// No slot outside start..end has changed.
+spec fn is_same_outside(tokens: [Token], before: [Token], start: Int, end: Int) -> Bool {
+  tokens.size == before.size
+    and every i in 0..tokens.size { start <= i < end or tokens[i] == before[i] }
+}
+
 // Reads a whole row, and writes just its first `count` tokens. As a loop, this would go through the
 // stack and branch on `count`.
 inline fn move_row(edit tokens: [Token], from: Size, to: Size, count: Size) {
   require count <= row_size, from + row_size <= tokens.size, to + row_size <= tokens.size
+  claim is_same_outside(tokens, old tokens, to, to + count)
 
   first = line_at(tokens, from)
   second = line_at(tokens, from + line_size)

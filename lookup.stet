@@ -6,7 +6,7 @@
 
 import hint
 import ./batch { Token }
-import ./cache { line_size, prefetch_all, test_line }
+import ./cache { line_has, line_size, prefetch_all }
 import ./slots { Slots, directory_stride, is_rising }
 
 // Among random tokens, a guess within a page is about 6 slots out, so a window of this many slots
@@ -17,21 +17,22 @@ const window_size = 32
 const marks_per_page = 32
 
 // A straight line through the directory, from tokens to marks. It's only used to make guesses.
-pub type Ruler { slope: u64 = 0, first_mark: Mark = 0 }
-
-pub fn Ruler.flat() -> Ruler { Ruler {} }
+pub type Ruler { slope: u64, first_mark: Mark }
 
 type Mark = Int where 0 <= it < 1 << 62
 
+// The ruler for a list that gives nothing to go by. Its lookups search the directory.
+pub fn Ruler.flat() -> Ruler { Ruler { slope: 0, first_mark: 0 } }
+
 // Draws the line through the first and last of the directory's keys.
 pub fn Ruler.new(keys: [Token]) -> Ruler {
-  if keys.size < 2 or keys[0] >= keys[keys.size - 1] { return Ruler {} }
+  if keys.size < 2 or keys[0] >= keys[keys.size - 1] { return Ruler.flat() }
   span = keys[keys.size - 1] - keys[0]
   marks = u64((keys.size - 1) * marks_per_page)
-  if marks >= span / 4 { return Ruler {} }
+  if marks >= span / 4 { return Ruler.flat() }
 
   // A mark is a quarter of the product's high half, which makes it fit in an Int.
-  sloped = Ruler { slope: (4 * marks).div_wide(0, span).0 }
+  sloped = Ruler { slope: (4 * marks).div_wide(0, span).0, first_mark: 0 }
   Ruler { ..sloped, first_mark: sloped.mark(keys[0]) }
 }
 
@@ -40,7 +41,7 @@ inline fn Ruler.mark(self, token: Token) -> Mark { Int(token.mul_high(@slope) >>
 // Says whether a token is in the first `size` slots, which have to be sorted.
 pub simd fn is_listed(slots: Slots, size: Size, ruler: Ruler, token: Token) -> Bool {
   require size <= slots.tokens.size
-  tested claim if is_rising(slots.tokens[..size]) { result == slots.tokens[..size].has(token) }
+  claim if is_rising(slots.tokens[..size]) { result == slots.tokens[..size].has(token) }
 
   tokens = slots.tokens[..size]
   keys = slots.keys(size)
@@ -62,7 +63,10 @@ inline fn guess_page(keys: [Token], ruler: Ruler, token: Token) -> Int? {
   if keys[page] <= token < keys[page + 1] { page } else { none }
 }
 
+// The way for a token that the ruler has missed, as it will in a list that's bunched up.
 simd fn search_directory(tokens: [Token], keys: [Token], token: Token) -> Bool {
+  claim if is_rising(tokens) and are_keys_of(keys, tokens) { result == tokens.has(token) }
+
   hint.no_inline()
   pages = keys.partition_point(key => key <= token)
   if pages == 0 { return false }
@@ -73,6 +77,7 @@ simd fn search_directory(tokens: [Token], keys: [Token], token: Token) -> Bool {
 // Looks for a token that belongs in this page, first in the few lines where it's likely to be.
 inline fn guess_window(tokens: [Token], keys: [Token], page: Size, token: Token) -> Bool {
   require page + 1 < keys.size, keys[page] <= token < keys[page + 1]
+  claim if is_rising(tokens) and are_keys_of(keys, tokens) { result == tokens.has(token) }
 
   guess = page * directory_stride + guess_in_page(keys[page], keys[page + 1], token)
   start = (guess - (window_size - line_size) / 2) & ~(line_size - 1)
@@ -91,9 +96,11 @@ inline fn guess_window(tokens: [Token], keys: [Token], page: Size, token: Token)
 
 // Says whether a token is listed, if the window at `start` settles that.
 inline fn check_window(tokens: [Token], start: Int, token: Token) -> Bool? {
+  claim if is_rising(tokens) and result is some(answer) { answer == tokens.has(token) }
+
   if not (0 <= start <= tokens.size - window_size) { return none }
   for line in 0..window_size / line_size {
-    if test_line(tokens, start + line * line_size, listed => listed == token) != 0 { return true }
+    if line_has(tokens, start + line * line_size, token) { return true }
   }
 
   if tokens[start] < token < tokens[start + window_size - 1] { false } else { none }
@@ -107,6 +114,8 @@ inline fn guess_in_page(first: Token, next: Token, token: Token) -> Int {
 }
 
 fn search_page(tokens: [Token], page: Size, token: Token) -> Bool {
+  claim if is_rising(tokens) and belongs_in(tokens, page, token) { result == tokens.has(token) }
+
   hint.no_inline()
   contents = tokens[page * directory_stride..min((page + 1) * directory_stride, tokens.size)]
 
@@ -114,4 +123,16 @@ fn search_page(tokens: [Token], page: Size, token: Token) -> Bool {
   prefetch_all(contents)
   at = contents.partition_point(listed => listed < token)
   at < contents.size and contents[at] == token
+}
+
+// The keys are the first token of each page.
+spec fn are_keys_of(keys: [Token], tokens: [Token]) -> Bool {
+  keys.size == tokens.size.ceil_div(directory_stride)
+    and every page, key in keys { key == tokens[page * directory_stride] }
+}
+
+// The token is at least the page's first, and below the next page's.
+spec fn belongs_in(tokens: [Token], page: Size, token: Token) -> Bool {
+  (start, end) = (page * directory_stride, (page + 1) * directory_stride)
+  start < tokens.size and tokens[start] <= token and (end >= tokens.size or token < tokens[end])
 }

@@ -38,6 +38,11 @@ pub Slots is Storage {
     move_tokens(edit @tokens, from, to, count)
     var entry = entries_for(to)
     while entry * directory_stride < to + count {
+      invariant entries_for(to) <= entry and @directory.size == entries_for(@tokens.size)
+      invariant every other, key in @directory {
+        entry <= other < entries_for(to + count) or key == @tokens[other * directory_stride]
+      }
+
       @directory[entry] = @tokens[entry * directory_stride]
       entry += 1
     }
