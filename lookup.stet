@@ -4,7 +4,6 @@
 // Each guess is checked against the list, and a wrong one falls back on a binary search. Tokens
 // that aren't evenly spread can make a lookup slower, but can't change its answer.
 
-import hint
 import ./batch { Token }
 import ./cache { line_has, line_size, prefetch_all }
 import ./slots { Slots, directory_stride, is_rising }
@@ -67,7 +66,6 @@ inline fn guess_page(keys: [Token], ruler: Ruler, token: Token) -> Int? {
 simd fn search_directory(tokens: [Token], keys: [Token], token: Token) -> Bool {
   claim if is_rising(tokens) and are_keys_of(keys, tokens) { result == tokens.has(token) }
 
-  hint.no_inline()
   pages = keys.partition_point(key => key <= token)
   if pages == 0 { return false }
   if pages == keys.size { return search_page(tokens, pages - 1, token) }
@@ -116,7 +114,6 @@ inline fn guess_in_page(first: Token, next: Token, token: Token) -> Int {
 fn search_page(tokens: [Token], page: Size, token: Token) -> Bool {
   claim if is_rising(tokens) and belongs_in(tokens, page, token) { result == tokens.has(token) }
 
-  hint.no_inline()
   contents = tokens[page * directory_stride..min((page + 1) * directory_stride, tokens.size)]
 
   // Loading the whole page at once is quicker than waiting for each probe in turn.

@@ -11,7 +11,6 @@
 // that haven't been read, so it waits, along with those that follow it, until removals cancel the
 // shift or the list ends. That run of stretches is then moved from its top down.
 
-import hint
 import ./batch { Change, Token, change_after, change_before }
 import ./search { locate_backward, locate_forward }
 
@@ -75,11 +74,11 @@ pub simd fn merge<S: Storage>(edit storage: S, size: Size, batch: [Change]) -> S
         storage.move_block(source, target, length)
         storage.put(target + length, change.first(), splice.inserted)
       } else if target == source {
-        hint.cold_path()
+        // This stretch stays. If the change is an addition, a run begins with it.
         unmoved += length
         run_start = index
       } else if target + length <= splice.end {
-        hint.cold_path()
+        // This removal cancels the waiting run's shift.
         shift_right(edit storage, batch[run_start..index], splice.start, target + length)
       }
 

@@ -4,7 +4,6 @@
 // A search doesn't need the slots to be in order. It only needs those before a change's place to
 // hold lower tokens, and the rest not to, which stays true all through a merge.
 
-import hint
 import ./batch { Change, Token }
 import ./cache { line_size, read_ahead_down, read_ahead_up, row_size, test_line }
 
@@ -22,7 +21,6 @@ pub inline fn Splice.does_nothing(self) -> Bool { @end + @inserted == @start }
 pub inline fn locate_forward(tokens: [Token], from: Size, change: Change) -> Splice {
   token = change.first()
   if tokens.size - from < row_size {
-    hint.cold_path()
     at = from + count_below(tokens[from..], token)
     return splice_at(tokens, at, change, resume: at)
   }
@@ -37,7 +35,6 @@ pub inline fn locate_forward(tokens: [Token], from: Size, change: Change) -> Spl
 pub inline fn locate_backward(tokens: [Token], from: Size, change: Change) -> Splice {
   token = change.first()
   if from < row_size {
-    hint.cold_path()
     at = count_below(tokens[..from], token)
     return splice_at(tokens, at, change, resume: at)
   }
@@ -58,7 +55,6 @@ inline fn gallop_forward(tokens: [Token], from: Size, is_before: fn(Token) -> Bo
     low += stride
     stride *= 2
     if stride > tokens.size - low {
-      hint.cold_path()
       return min(low + tokens[low..].partition_point(is_before), tokens.size - row_size)
     }
   }
@@ -75,7 +71,6 @@ inline fn gallop_backward(tokens: [Token], from: Size, is_before: fn(Token) -> B
     high -= stride
     stride *= 2
     if stride > high {
-      hint.cold_path()
       return max(tokens[..high].partition_point(is_before) - row_size, 0)
     }
   }
@@ -108,14 +103,12 @@ inline fn place_in_line(tokens: [Token], line: Size, token: Token) -> Size {
 }
 
 fn count_below(tokens: [Token], token: Token) -> Size {
-  hint.no_inline()
   tokens.partition_point(listed => listed < token)
 }
 
 // The splice for a change whose place in the list is `at`.
 inline fn splice_at(tokens: [Token], at: Size, change: Change, resume: Size) -> Splice {
   if change is :remove_range(_, last) {
-    hint.cold_path()
     return Splice { start: at, end: at + count_up_to(tokens[at..], last), inserted: 0, resume }
   }
 
@@ -131,7 +124,6 @@ inline fn splice_at(tokens: [Token], at: Size, change: Change, resume: Size) -> 
 
 // Counts the tokens at the front that are no higher than `last`.
 fn count_up_to(tokens: [Token], last: Token) -> Size {
-  hint.no_inline()
   if tokens.size < row_size { return tokens.partition_point(token => token <= last) }
   row = gallop_forward(tokens, 0, token => token <= last)
   row + tokens[row..row + row_size].partition_point(token => token <= last)
