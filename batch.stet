@@ -52,6 +52,8 @@ pub Malformed is Shown {
 // Fails unless every change lies wholly above the one before it. Returns how many are additions.
 pub fn validate(batch: [Change]) -> Size fails Malformed {
   claim succeeds == is_well_formed(batch)
+  claim if fails problem { is_first_problem(batch, problem) }
+  claim if succeeds { result == count_additions(batch) }
 
   // No batch that's accepted can both block a card and unblock it.
   claim if succeeds {
@@ -63,6 +65,7 @@ pub fn validate(batch: [Change]) -> Size fails Malformed {
   for index in 0..batch.size {
     invariant if index < batch.size { change == batch[index] }
     invariant if index > 0 { highest == batch[index - 1].last() }
+    invariant additions == count_additions(batch[..index])
 
     if change.first() > change.last() { fail :reversed_range(index) }
     if change.first() <= highest and index > 0 { fail :out_of_order(index) }
@@ -74,11 +77,32 @@ pub fn validate(batch: [Change]) -> Size fails Malformed {
   additions
 }
 
+// Both the code and the claims go by `first` and `last`, so this ties them to what a change does.
+pub proof fn ends_span_the_change(change: Change, token: Token) {
+  claim (change.first() <= token <= change.last())
+    == (adds([change], token) or removes([change], token))
+}
+
 pub spec fn is_well_formed(batch: [Change]) -> Bool {
   every i in 0..batch.size {
     batch[i].first() <= batch[i].last() and every j in 0..i { batch[j].last() < batch[i].first() }
   }
 }
+
+// The batch is well formed up to the change that's named, and that has the fault that's named.
+pub spec fn is_first_problem(batch: [Change], problem: Malformed) -> Bool {
+  match problem {
+    :reversed_range(index) => 0 <= index < batch.size
+      and is_well_formed(batch[..index])
+      and batch[index] is :remove_range(first, last)
+      and first > last
+    :out_of_order(index) => 0 < index < batch.size
+      and is_well_formed(batch[..index])
+      and batch[index].first() <= batch[index - 1].last()
+  }
+}
+
+pub spec fn count_additions(batch: [Change]) -> Int { batch.count(change => change is :add(_)) }
 
 pub spec fn adds(batch: [Change], token: Token) -> Bool {
   any change in batch { change is :add(added) and added == token }

@@ -21,6 +21,11 @@ test "no token can be named twice" {
   expect validate([:remove_range(1, 9), :remove_range(5, 20)]) fails :out_of_order(1)
 }
 
+test "of several bad changes, the first is named" {
+  expect validate([:add(5), :add(4), :remove_range(9, 8)]) fails :out_of_order(1)
+  expect validate([:remove_range(9, 8), :add(5), :add(4)]) fails :reversed_range(0)
+}
+
 test "a refusal says where the batch went wrong" {
   expect "{Malformed.reversed_range(3)}" == "the range at index 3 ends before it starts"
   expect "{Malformed.out_of_order(4)}" == "the change at index 4 isn't above the one before it"

@@ -2,7 +2,7 @@
 
 pub module
 
-import ./batch { adds, is_well_formed, removes, validate }
+import ./batch { adds, is_first_problem, is_well_formed, removes, validate }
 import ./lookup { Ruler, is_listed }
 import ./merge { merge, size_over_limit }
 import ./slots { Slots, is_rising }
@@ -50,6 +50,12 @@ pub fn Blocklist.new(capacity: Size) -> Blocklist {
 pub fn Blocklist.from_storage(take storage: List<Token>, size: Size) -> Blocklist fails Unsorted {
   require size <= storage.size
   claim succeeds == is_rising((old storage)[..size])
+  claim if fails Unsorted { index } {
+    0 < index < size
+      and is_rising((old storage)[..index])
+      and not is_rising((old storage)[..=index])
+  }
+
   claim if succeeds {
     result.tokens() == (old storage)[..size] and result.capacity() == (old storage).size
   }
@@ -81,6 +87,7 @@ pub fn Blocklist.is_blocked(self, token: Token) -> Bool {
 // the final size has to fit, so a full list can take additions that the same batch makes room for.
 pub fn Blocklist.apply(edit self, changes: [Change]) -> Summary fails Malformed | WouldNotFit {
   claim (fails Malformed) == not is_well_formed(changes)
+  claim if fails Malformed(problem) { is_first_problem(changes, problem) }
   claim if fails { identical(self, old self) }
   claim never allocates
   claim terminates
