@@ -45,6 +45,8 @@ pub inline fn line_has(tokens: [Token], at: Size, token: Token) -> Bool {
 // Writes a token if `count` is 1, and nothing if it's 0, without a branch.
 pub inline fn put_token(edit tokens: [Token], at: Size, token: Token, count: Size) {
   require count <= 1
+  claim is_same_outside(tokens, old tokens, at, at + count)
+  claim if count == 1 { tokens[at] == token }
 
   lanes.store_partial(edit tokens, at, count, [token; line_size])
 }
@@ -52,7 +54,7 @@ pub inline fn put_token(edit tokens: [Token], at: Size, token: Token, count: Siz
 // Does what `copy_items` does. That branches on a block's length, which a merge's blocks make
 // impossible to predict, whereas this treats every length up to a row alike.
 pub inline fn move_tokens(edit tokens: [Token], from: Size, to: Size, count: Size) {
-  claim is_same_outside(tokens, old tokens, to, to + count)
+  claim is_moved(tokens, old tokens, from, to, count)
 
   if max(from, to) + count + row_size > tokens.size {
     tokens.copy_items(from, to, count)
@@ -64,7 +66,7 @@ pub inline fn move_tokens(edit tokens: [Token], from: Size, to: Size, count: Siz
   var left = count
   if to < from {
     while left > row_size {
-      invariant left <= count and is_same_outside(tokens, old tokens, to, to + count)
+      invariant 0 <= left <= count and is_moved(tokens, old tokens, from, to, count - left)
 
       if is_long { prefetch_share(tokens, from + count - left + band_size) }
       move_row(edit tokens, from + count - left, to + count - left, row_size)
@@ -74,7 +76,8 @@ pub inline fn move_tokens(edit tokens: [Token], from: Size, to: Size, count: Siz
     move_row(edit tokens, from + count - left, to + count - left, left)
   } else {
     while left > row_size {
-      invariant left <= count and is_same_outside(tokens, old tokens, to, to + count)
+      invariant 0 <= left <= count
+      invariant is_moved(tokens, old tokens, from + left, to + left, count - left)
 
       left -= row_size
       if is_long { prefetch_share(tokens, from + left - band_size) }
@@ -85,8 +88,16 @@ pub inline fn move_tokens(edit tokens: [Token], from: Size, to: Size, count: Siz
   }
 }
 
+// The `count` tokens that were at `from` are now at `to`, and no other slot has changed.
+pub spec fn is_moved(tokens: [Token], before: [Token], from: Int, to: Int, count: Int) -> Bool {
+  0 <= min(from, to)
+    and max(from, to) + count <= before.size
+    and is_same_outside(tokens, before, to, to + count)
+    and every i in to..to + count { tokens[i] == before[i - to + from] }
+}
+
 // No slot outside start..end has changed.
-spec fn is_same_outside(tokens: [Token], before: [Token], start: Int, end: Int) -> Bool {
+pub spec fn is_same_outside(tokens: [Token], before: [Token], start: Int, end: Int) -> Bool {
   tokens.size == before.size
     and every i in 0..tokens.size { start <= i < end or tokens[i] == before[i] }
 }
@@ -95,7 +106,7 @@ spec fn is_same_outside(tokens: [Token], before: [Token], start: Int, end: Int) 
 // stack and branch on `count`.
 inline fn move_row(edit tokens: [Token], from: Size, to: Size, count: Size) {
   require count <= row_size, from + row_size <= tokens.size, to + row_size <= tokens.size
-  claim is_same_outside(tokens, old tokens, to, to + count)
+  claim is_moved(tokens, old tokens, from, to, count)
 
   first = line_at(tokens, from)
   second = line_at(tokens, from + line_size)

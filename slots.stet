@@ -5,7 +5,7 @@
 // usually while their slots are still in the cache.
 
 import ./batch { Token }
-import ./cache { move_tokens, put_token }
+import ./cache { is_moved, is_same_outside, move_tokens, put_token }
 import ./merge { Storage }
 
 // The directory takes 1/256 of the storage's size, and narrows a lookup to 2 KB of it.
@@ -30,11 +30,16 @@ pub Slots is Storage {
   fn contents(self) -> [Token] { @tokens }
 
   inline fn put(edit self, at: Size, token: Token, count: Size) {
+    claim is_same_outside(@tokens, old @tokens, at, at + count)
+    claim if count == 1 { @tokens[at] == token }
+
     put_token(edit @tokens, at, token, count)
     if at % directory_stride == 0 and count > 0 { @directory[at / directory_stride] = token }
   }
 
   inline fn move_block(edit self, from: Size, to: Size, count: Size) {
+    claim is_moved(@tokens, old @tokens, from, to, count)
+
     move_tokens(edit @tokens, from, to, count)
     var entry = entries_for(to)
     while entry * directory_stride < to + count {
