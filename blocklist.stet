@@ -5,7 +5,8 @@ pub module
 import ./batch { adds, is_first_problem, is_well_formed, removes, validate }
 import ./lookup { Ruler, is_listed }
 import ./merge { merge, size_over_limit }
-import ./slots { Slots, is_rising }
+import ./order { is_rising }
+import ./slots { Slots }
 
 pub type Token = batch.Token
 

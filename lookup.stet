@@ -6,7 +6,8 @@
 
 import ./batch { Token }
 import ./cache { line_has, line_size, prefetch_all }
-import ./slots { Slots, directory_stride, is_rising }
+import ./order { is_rising }
+import ./slots { Slots, directory_stride }
 
 // Among random tokens, a guess within a page is about 6 slots out, so a window of this many slots
 // around it holds the right place 97 times in 100.

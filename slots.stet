@@ -60,10 +60,3 @@ pub inline fn Slots.keys(self, size: Size) -> [Token] {
 
   @directory[..entries_for(size)]
 }
-
-// Sorted, with no token twice.
-pub spec fn is_rising(tokens: [Token]) -> Bool {
-  every i in 0..tokens.size {
-    every j in 0..i { tokens[j] < tokens[i] }
-  }
-}
