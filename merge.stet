@@ -11,8 +11,11 @@
 // that haven't been read, so it waits, along with those that follow it, until removals cancel the
 // shift or the list ends. That run of stretches is then moved from its top down.
 
-import ./batch { Change, Token, change_after, change_before }
+import ./batch { Change, Token, change_after, change_before, count_additions, is_well_formed }
+import ./order { is_rising }
+import ./plan { Plan, growth_is_limited, plan_ends, plan_for, plan_step }
 import ./search { locate_backward, locate_forward }
+import ./update { updated }
 
 // Every write of a merge goes through this, so that tests can watch each one.
 pub trait Storage {
@@ -35,6 +38,15 @@ pub simd fn size_over_limit(
   additions: Size,
   limit: Size,
 ) -> Size? {
+  proved require is_rising(tokens), is_well_formed(batch), additions == count_additions(batch)
+  spec needed = updated(tokens, batch).size
+  claim if needed > limit { result is some(size) and size == needed } else { result is none }
+  claim never panics
+
+  spec plan = plan_for(tokens, batch)
+  proof plan_ends(plan)
+  proof growth_is_limited(plan, 0)
+
   // This starts as if every addition were new and nothing were removed, and each search can only
   // lower it. So they stop as soon as it's low enough, which may be before the first.
   var size = tokens.size + additions
@@ -42,9 +54,19 @@ pub simd fn size_over_limit(
   if batch.is_empty() { return size }
   var change = batch[0], searched = 0
   for index in 0..batch.size {
+    invariant if index < batch.size { change == batch[index] }
+    invariant 0 <= searched <= plan.source(index) and size > limit
+    invariant size
+      == tokens.size + plan.target(index) - plan.source(index) + count_additions(batch[index..])
+
+    proof plan_step(plan, index)
+    proof growth_is_limited(plan, index + 1)
     splice = locate_forward(tokens, searched, change)
     searched = splice.resume
     size -= Int(change is :add(_)) - splice.inserted + (splice.end - splice.start)
+    prove count_additions(batch[index..])
+      == Int(change is :add(_)) + count_additions(batch[index + 1..])
+    prove size >= needed
     if size <= limit { return none }
     change = change_after(batch, index)
   }
