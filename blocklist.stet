@@ -7,6 +7,7 @@ import ./lookup { Ruler, is_listed }
 import ./merge { merge, size_over_limit }
 import ./order { is_rising }
 import ./slots { Slots }
+import ./update { is_update, updated }
 
 pub type Token = batch.Token
 
@@ -22,6 +23,7 @@ pub type Summary = merge.Summary
 // The first `size` slots hold the list, and the rest are spare.
 pub type Blocklist { slots: Slots, ruler: Ruler, pub readonly size: Size }
   where size <= slots.tokens.size
+  claim is_rising(@slots.tokens[..@size])
 
 // The token at this index isn't above the one before it.
 pub data Unsorted { index: Int }
@@ -77,7 +79,7 @@ pub fn Blocklist.tokens(self) -> [Token] { @slots.tokens[..@size] }
 
 // The check at the counter.
 pub fn Blocklist.is_blocked(self, token: Token) -> Bool {
-  claim if is_rising(@tokens()) { result == @tokens().has(token) }
+  claim result == @tokens().has(token)
   claim never panics
   claim never allocates
 
@@ -87,21 +89,34 @@ pub fn Blocklist.is_blocked(self, token: Token) -> Bool {
 // Applies a whole batch, or none of it. Each change has to lie wholly above the one before it. Only
 // the final size has to fit, so a full list can take additions that the same batch makes room for.
 pub fn Blocklist.apply(edit self, changes: [Change]) -> Summary fails Malformed | WouldNotFit {
+  spec before = (old self).tokens()
+  spec after = updated(before, changes)
+
+  // A batch is refused just if it's malformed or wouldn't fit, and the refusal says how.
   claim (fails Malformed) == not is_well_formed(changes)
   claim if fails Malformed(problem) { is_first_problem(changes, problem) }
-  claim if fails { identical(self, old self) }
-  claim never allocates
-  claim terminates
+  claim (fails WouldNotFit) == (is_well_formed(changes) and after.size > @capacity())
+  claim if fails WouldNotFit { needed, capacity } {
+    needed == after.size and capacity == @capacity()
+  }
 
-  // The list stays in order, no card is unblocked by accident, and none is blocked by accident.
-  tested claim if succeeds and is_rising((old self).tokens()) {
-    is_rising(@tokens())
-      and (every token in (old self).tokens() { @tokens().has(token) != removes(changes, token) })
-      and (every token in @tokens() { (old self).tokens().has(token) or adds(changes, token) })
+  claim if fails { identical(self, old self) }
+
+  claim if succeeds { @tokens() == after and is_update(before, changes, @tokens()) }
+  claim @capacity() == (old self).capacity()
+
+  // No card is unblocked by accident, none is blocked by accident, and no addition is lost.
+  claim if succeeds {
+    (every token in before { @tokens().has(token) != removes(changes, token) })
+      and (every token in @tokens() { before.has(token) or adds(changes, token) })
       and every change in changes {
         if change is :add(token) { @tokens().has(token) }
       }
   }
+
+  claim never panics
+  claim never allocates
+  claim terminates
 
   additions = validate(changes)
   if size_over_limit(@tokens(), changes, additions, @capacity()) is some(needed) {

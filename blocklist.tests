@@ -51,7 +51,6 @@ test "a bad change at the end of a batch stops all of it, and is reported before
   expect list.tokens() == [10, 20, 30]
 }
 
-// These lists are short enough for apply's tested claim to be checked at every call.
 test "a short list agrees with the plain version, night after night" (seed: u64) {
   check_nights(seed, limit: 40, max_spare: 5)
 }

@@ -13,7 +13,7 @@
 
 import ./batch { Change, Token, change_after, change_before, count_additions, is_well_formed }
 import ./order { is_rising }
-import ./plan { Plan, growth_is_limited, plan_ends, plan_for, plan_step }
+import ./plan { Plan, growth_is_limited, plan_ends, plan_for, plan_step, search_is_safe }
 import ./search { locate_backward, locate_forward }
 import ./update { updated }
 
@@ -77,7 +77,14 @@ pub simd fn size_over_limit(
 // The batch has to be well formed, and the merged list has to fit in the storage.
 pub simd fn merge<S: Storage>(edit storage: S, size: Size, batch: [Change]) -> Summary {
   require size <= storage.contents().size
+  spec plan = plan_for((old storage).contents()[..size], batch)
+  proved require is_rising(storage.contents()[..size]), is_well_formed(batch)
+  proved require updated(storage.contents()[..size], batch).size <= storage.contents().size
+  claim plan.has_filled(storage.contents(), (old storage).contents(), 0, plan.after.size)
+  claim size + result.added - result.removed == plan.after.size
+  claim never panics
 
+  proof plan_ends(plan)
   if batch.is_empty() { return Summary {} }
 
   // The current stretch starts at `source`, and belongs at `target`.
@@ -88,6 +95,24 @@ pub simd fn merge<S: Storage>(edit storage: S, size: Size, batch: [Change]) -> S
 
   var change = batch[0], added = 0, unmoved = 0
   for index in 0..batch.size {
+    invariant if index < batch.size { change == batch[index] }
+    invariant 0 <= searched <= plan.source(index)
+    invariant target - source == plan.target(index) - plan.source(index)
+    invariant plan.has_stretch(source, target, plan.source(index) - source)
+    invariant if target > source {
+      plan.is_run(run_start, index) and plan.source(run_start) <= source
+    }
+
+    invariant plan.has_filled(
+      storage.contents(),
+      (old storage).contents(),
+      0,
+      if target > source { plan.target(run_start) } else { target },
+    )
+    invariant 0 <= added <= index and 0 <= unmoved <= target - added <= source
+
+    proof plan_step(plan, index)
+    proof search_is_safe(plan, index, storage.contents()[..size])
     splice = locate_forward(storage.contents()[..size], searched, change)
     searched = splice.resume
     if not splice.does_nothing() {
@@ -101,7 +126,14 @@ pub simd fn merge<S: Storage>(edit storage: S, size: Size, batch: [Change]) -> S
         run_start = index
       } else if target + length <= splice.end {
         // This removal cancels the waiting run's shift.
-        shift_right(edit storage, batch[run_start..index], splice.start, target + length)
+        shift_right(
+          edit storage,
+          batch[run_start..index],
+          splice.start,
+          target + length,
+          proof_only(plan),
+          proof_only(run_start),
+        )
       }
 
       added += splice.inserted
@@ -116,7 +148,14 @@ pub simd fn merge<S: Storage>(edit storage: S, size: Size, batch: [Change]) -> S
   if target < source { storage.move_block(source, target, length) }
   if target == source { unmoved += length }
   if target > source {
-    shift_right(edit storage, batch[run_start..], size, target + length)
+    shift_right(
+      edit storage,
+      batch[run_start..],
+      size,
+      target + length,
+      proof_only(plan),
+      proof_only(run_start),
+    )
   }
 
   survivors = target + length - added
@@ -125,11 +164,47 @@ pub simd fn merge<S: Storage>(edit storage: S, size: Size, batch: [Change]) -> S
 
 // Applies a run's changes to the tokens below `end`, from the top down, so that they end at
 // `target_end`. Their places are found again, since there's no memory to keep them in.
-simd fn shift_right<S: Storage>(edit storage: S, run: [Change], end: Size, target_end: Size) {
+simd fn shift_right<S: Storage>(
+  edit storage: S,
+  run: [Change],
+  end: Size,
+  target_end: Size,
+  plan: ProofOnly<Plan>,
+  first: ProofOnly<Int>,
+) {
+  proved require plan.is_valid(), plan.is_run(first, first + run.size)
+  proved require run == plan.batch[first..first + run.size]
+  proved require end == plan.source(first + run.size), target_end == plan.target(first + run.size)
+  proved require max(plan.before.size, plan.after.size) <= storage.contents().size
+  proved require every i in 0..end {
+    storage.contents()[i] == if i < plan.target(first) { plan.after[i] } else { plan.before[i] }
+  }
+
+  claim plan.has_filled(
+    storage.contents(),
+    (old storage).contents(),
+    plan.target(first),
+    target_end,
+  )
+  claim never panics
+
   // The current stretch ends at `source`, and should end at `target`.
   var source = end, target = target_end, searched = end
   var change = run[run.size - 1]
   for index in reverse 0..run.size {
+    invariant if index > 0 { change == run[index - 1] }
+    invariant plan.source(first + index) <= searched <= end and source <= end
+    invariant target - source == plan.target(first + index) - plan.source(first + index)
+    invariant plan.has_stretch(
+      plan.source(first + index),
+      plan.target(first + index),
+      source - plan.source(first + index),
+    )
+    invariant if index == 0 { target == plan.target(first) }
+    invariant plan.has_filled(storage.contents(), (old storage).contents(), target, target_end)
+
+    proof plan_step(plan, first + index)
+    proof search_is_safe(plan, first + index, storage.contents()[..end])
     splice = locate_backward(storage.contents()[..end], searched, change)
     searched = splice.resume
     if not splice.does_nothing() {

@@ -6,6 +6,7 @@
 
 import ./batch { Change, Token, count_additions, is_well_formed }
 import ./order { is_rising, place }
+import ./search { can_locate }
 import ./update { is_update, updated }
 
 pub spec data Plan { before: List<Token>, batch: List<Change>, after: List<Token> }
@@ -40,7 +41,23 @@ pub spec fn Plan.has_stretch(self, from: Int, to: Int, count: Int) -> Bool {
     and every i in to..to + count { @after[i] == @before[i - to + from] }
 }
 
-pub proof fn next_place(tokens: [Token], token: Token) {
+// The slots in start..end now have their final tokens, and the rest are as they were `earlier`.
+pub spec fn Plan.has_filled(self, slots: [Token], earlier: [Token], start: Int, end: Int) -> Bool {
+  slots.size == earlier.size
+    and 0 <= start <= end <= @after.size <= slots.size
+    and every i in 0..slots.size {
+      slots[i] == if start <= i < end { @after[i] } else { earlier[i] }
+    }
+}
+
+// The stretch before the change at `start` stays, and each one from there to `end` shifts right.
+pub spec fn Plan.is_run(self, start: Int, end: Int) -> Bool {
+  0 <= start < end <= @batch.size
+    and @source(start) == @target(start)
+    and every index in start + 1..end + 1 { @source(index) < @target(index) }
+}
+
+proof fn next_place(tokens: [Token], token: Token) {
   require is_rising(tokens)
   claim place(tokens, token + 1) == place(tokens, token) + Int(tokens.has(token))
   claim if tokens.has(token) { tokens[place(tokens, token)] == token }
@@ -108,4 +125,31 @@ pub proof fn growth_is_limited(plan: Plan, index: Int) {
     plan_step(plan, index)
     growth_is_limited(plan, index + 1)
   }
+}
+
+// A search for a change isn't misled by slots that already have their final tokens, so long as
+// they're clear of its places in both lists.
+pub proof fn search_is_safe(plan: Plan, index: Int, slots: [Token]) {
+  require plan.is_valid(), 0 <= index < plan.batch.size
+
+  spec change = plan.batch[index]
+  spec from = place(plan.before, change.last() + 1)
+  spec to = place(plan.after, change.last() + 1)
+
+  require from <= slots.size <= plan.before.size
+  require every i in 0..slots.size {
+    slots[i] == plan.before[i]
+      or (i < plan.after.size
+        and slots[i] == plan.after[i]
+        and (i < min(plan.source(index), plan.target(index)) or i >= max(from, to)))
+  }
+
+  claim can_locate(slots, change)
+  claim place(slots, change.first()) == plan.source(index), place(slots, change.last() + 1) == from
+
+  plan_ends(plan)
+  plan_step(plan, index)
+  next_place(plan.before, change.first())
+  prove every i in 0..slots.size { (slots[i] < change.first()) == (i < plan.source(index)) }
+  prove every i in 0..slots.size { (slots[i] <= change.last()) == (i < from) }
 }
