@@ -2,6 +2,9 @@
 
 pub module
 
+// A panic partway through a batch would stop the terminal with its list half merged.
+must not panic
+
 import ./batch { adds, is_first_problem, is_well_formed, removes, validate }
 import ./lookup { Ruler, is_listed }
 import ./merge { merge, size_over_limit }

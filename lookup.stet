@@ -65,7 +65,8 @@ inline fn guess_page(keys: [Token], ruler: Ruler, token: Token) -> Int? {
 
 // The way for a token that the ruler has missed, as it will in a list that's bunched up.
 simd fn search_directory(tokens: [Token], keys: [Token], token: Token) -> Bool {
-  claim if is_rising(tokens) and are_keys_of(keys, tokens) { result == tokens.has(token) }
+  proved require are_keys_of(keys, tokens)
+  claim if is_rising(tokens) { result == tokens.has(token) }
 
   pages = keys.partition_point(key => key <= token)
   if pages == 0 { return false }
@@ -76,7 +77,8 @@ simd fn search_directory(tokens: [Token], keys: [Token], token: Token) -> Bool {
 // Looks for a token that belongs in this page, first in the few lines where it's likely to be.
 inline fn guess_window(tokens: [Token], keys: [Token], page: Size, token: Token) -> Bool {
   require page + 1 < keys.size, keys[page] <= token < keys[page + 1]
-  claim if is_rising(tokens) and are_keys_of(keys, tokens) { result == tokens.has(token) }
+  proved require are_keys_of(keys, tokens)
+  claim if is_rising(tokens) { result == tokens.has(token) }
 
   guess = page * directory_stride + guess_in_page(keys[page], keys[page + 1], token)
   start = (guess - (window_size - line_size) / 2) & ~(line_size - 1)
@@ -113,6 +115,7 @@ inline fn guess_in_page(first: Token, next: Token, token: Token) -> Int {
 }
 
 fn search_page(tokens: [Token], page: Size, token: Token) -> Bool {
+  proved require page * directory_stride <= tokens.size
   claim if is_rising(tokens) and belongs_in(tokens, page, token) { result == tokens.has(token) }
 
   contents = tokens[page * directory_stride..min((page + 1) * directory_stride, tokens.size)]

@@ -23,9 +23,11 @@ pub trait Storage {
 
   // Writes the token if `count` is 1, and nothing if it's 0.
   put(edit self, at: Size, token: Token, count: Size)
+    proved require count <= 1, at + count <= @contents().size
 
   // The block's old and new places may overlap.
   move_block(edit self, from: Size, to: Size, count: Size)
+    proved require max(from, to) + count <= @contents().size
 }
 
 // How many tokens a batch added and removed, and how many survivors it had to move.
@@ -75,7 +77,7 @@ pub simd fn size_over_limit(
 }
 
 // The batch has to be well formed, and the merged list has to fit in the storage.
-pub simd fn merge<S: Storage>(edit storage: S, size: Size, batch: [Change]) -> Summary {
+internal simd fn merge<S: Storage>(edit storage: S, size: Size, batch: [Change]) -> Summary {
   require size <= storage.contents().size
   spec plan = plan_for((old storage).contents()[..size], batch)
   proved require is_rising(storage.contents()[..size]), is_well_formed(batch)

@@ -13,7 +13,7 @@ import ./order { is_split, place }
 //
 // The search for the next change goes on from `resume`, which is usually an edge of the line that
 // `start` is in. That's known sooner, so one search can begin while the last is finishing.
-pub data Splice { start: Int, end: Int, inserted: Int, resume: Int }
+pub data Splice { start: Size, end: Size, inserted: Size, resume: Size }
 
 // Adding a token that's listed does nothing, and nor does removing one that isn't.
 pub inline fn Splice.does_nothing(self) -> Bool { @end + @inserted == @start }
