@@ -10,7 +10,7 @@ import ./lookup { Ruler, is_listed }
 import ./merge { merge, size_over_limit }
 import ./order { is_rising }
 import ./slots { Slots }
-import ./update { is_update, updated }
+import ./update { is_update, needs_write, updated }
 
 pub type Token = batch.Token
 
@@ -80,6 +80,9 @@ pub fn Blocklist.capacity(self) -> Size { @slots.tokens.size }
 // The blocked tokens in rising order, without a copy.
 pub fn Blocklist.tokens(self) -> [Token] { @slots.tokens[..@size] }
 
+// How many times each slot has been written, by a block move or with an added token.
+pub spec fn Blocklist.writes(self) -> [Int] { @slots.snapshot().writes }
+
 // The check at the counter.
 pub fn Blocklist.is_blocked(self, token: Token) -> Bool {
   claim result == @tokens().has(token)
@@ -115,6 +118,14 @@ pub fn Blocklist.apply(edit self, changes: [Change]) -> Summary fails Malformed 
       and every change in changes {
         if change is :add(token) { @tokens().has(token) }
       }
+  }
+
+  // A slot is written once if it needs a different token, and otherwise never. Since that one write
+  // leaves its final token there, no survivor moves twice.
+  claim if succeeds {
+    every slot in 0..@capacity() {
+      @writes()[slot] == (old self).writes()[slot] + Int(needs_write(before, @tokens(), slot))
+    }
   }
 
   claim never panics

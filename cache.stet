@@ -48,6 +48,7 @@ pub inline fn put_token(edit tokens: [Token], at: Size, token: Token, count: Siz
   proved require at + count <= tokens.size
   claim is_same_outside(tokens, old tokens, at, at + count)
   claim if count == 1 { tokens[at] == token }
+  claim before lanes.store_partial(_, start, stored, _) { start == at and stored == count }
 
   lanes.store_partial(edit tokens, at, count, [token; line_size])
 }
@@ -57,6 +58,11 @@ pub inline fn put_token(edit tokens: [Token], at: Size, token: Token, count: Siz
 pub inline fn move_tokens(edit tokens: [Token], from: Size, to: Size, count: Size) {
   proved require max(from, to) + count <= tokens.size
   claim is_moved(tokens, old tokens, from, to, count)
+
+  // Nor does a vector store put the same token back in a slot beside the block.
+  claim before lanes.store_partial(_, at, stored, _) {
+    stored == 0 or to <= at <= to + count - stored
+  }
 
   if max(from, to) + count + row_size > tokens.size {
     tokens.copy_items(from, to, count)

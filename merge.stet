@@ -13,13 +13,15 @@
 
 import ./batch { Change, Token, change_after, change_before, count_additions, is_well_formed }
 import ./order { is_rising }
-import ./plan { Plan, growth_is_limited, plan_ends, plan_for, plan_step, search_is_safe }
+import ./plan { Plan, Snapshot, growth_is_limited, plan_ends, plan_for, plan_step, search_is_safe }
 import ./search { locate_backward, locate_forward }
 import ./update { updated }
 
-// Every write of a merge goes through this, so that tests can watch each one.
+// Every write of a merge goes through this, so that tests can watch each one and proofs can count
+// them.
 pub trait Storage {
   contents(self) -> [Token]
+  spec snapshot(self) -> Snapshot
 
   // Writes the token if `count` is 1, and nothing if it's 0.
   put(edit self, at: Size, token: Token, count: Size)
@@ -82,7 +84,7 @@ internal simd fn merge<S: Storage>(edit storage: S, size: Size, batch: [Change])
   spec plan = plan_for((old storage).contents()[..size], batch)
   proved require is_rising(storage.contents()[..size]), is_well_formed(batch)
   proved require updated(storage.contents()[..size], batch).size <= storage.contents().size
-  claim plan.has_filled(storage.contents(), (old storage).contents(), 0, plan.after.size)
+  claim plan.has_filled(storage.snapshot(), (old storage).snapshot(), 0, plan.after.size)
   claim size + result.added - result.removed == plan.after.size
   claim never panics
 
@@ -106,8 +108,8 @@ internal simd fn merge<S: Storage>(edit storage: S, size: Size, batch: [Change])
     }
 
     invariant plan.has_filled(
-      storage.contents(),
-      (old storage).contents(),
+      storage.snapshot(),
+      (old storage).snapshot(),
       0,
       if target > source { plan.target(run_start) } else { target },
     )
@@ -183,8 +185,8 @@ simd fn shift_right<S: Storage>(
   }
 
   claim plan.has_filled(
-    storage.contents(),
-    (old storage).contents(),
+    storage.snapshot(),
+    (old storage).snapshot(),
     plan.target(first),
     target_end,
   )
@@ -203,7 +205,7 @@ simd fn shift_right<S: Storage>(
       source - plan.source(first + index),
     )
     invariant if index == 0 { target == plan.target(first) }
-    invariant plan.has_filled(storage.contents(), (old storage).contents(), target, target_end)
+    invariant plan.has_filled(storage.snapshot(), (old storage).snapshot(), target, target_end)
 
     proof plan_step(plan, first + index)
     proof search_is_safe(plan, first + index, storage.contents()[..end])

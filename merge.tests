@@ -9,6 +9,9 @@ type Recorder { slots: List<Token>, writes: List<Write> = [] }
 Recorder is Storage {
   fn contents(self) -> [Token] { @slots }
 
+  // Only proofs read this, and they aren't about a Recorder.
+  spec fn snapshot(self) -> Snapshot { Snapshot { tokens: @slots, writes: [] } }
+
   fn put(edit self, at: Size, token: Token, count: Size) {
     if count == 0 { return }
     @slots[at] = token

@@ -7,7 +7,7 @@
 import ./batch { Change, Token, count_additions, is_well_formed }
 import ./order { is_rising, place }
 import ./search { can_locate }
-import ./update { is_update, updated }
+import ./update { is_update, needs_write, updated }
 
 pub spec data Plan { before: List<Token>, batch: List<Change>, after: List<Token> }
 
@@ -41,12 +41,22 @@ pub spec fn Plan.has_stretch(self, from: Int, to: Int, count: Int) -> Bool {
     and every i in to..to + count { @after[i] == @before[i - to + from] }
 }
 
-// The slots in start..end now have their final tokens, and the rest are as they were `earlier`.
-pub spec fn Plan.has_filled(self, slots: [Token], earlier: [Token], start: Int, end: Int) -> Bool {
-  slots.size == earlier.size
-    and 0 <= start <= end <= @after.size <= slots.size
-    and every i in 0..slots.size {
-      slots[i] == if start <= i < end { @after[i] } else { earlier[i] }
+// What each slot of the storage holds, and how many times it has been written.
+pub spec data Snapshot { tokens: List<Token>, writes: List<Int> }
+
+// The slots in start..end now have their final tokens, and each was written once if it needed that.
+// The rest haven't been touched since `earlier`.
+pub spec fn Plan.has_filled(self, now: Snapshot, earlier: Snapshot, start: Int, end: Int) -> Bool {
+  spec size = earlier.tokens.size
+  now.tokens.size == size
+    and now.writes.size == size
+    and earlier.writes.size == size
+    and 0 <= start <= end <= @after.size <= size
+    and (every i in 0..size {
+      now.tokens[i] == if start <= i < end { @after[i] } else { earlier.tokens[i] }
+    })
+    and every i in 0..size {
+      now.writes[i] == earlier.writes[i] + Int(start <= i < end and needs_write(@before, @after, i))
     }
 }
 

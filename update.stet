@@ -33,6 +33,11 @@ spec fn changed(tokens: [Token], change: Change) -> [Token] {
   if change is :add(token) { below + [token] + above } else { below + above }
 }
 
+// The slot is part of the new list, and the old list didn't have the right token in it.
+pub spec fn needs_write(before: [Token], after: [Token], slot: Int) -> Bool {
+  0 <= slot < after.size and (slot >= before.size or before[slot] != after[slot])
+}
+
 // A list that a batch has been applied to is already what the batch asks for.
 pub proof fn repeat_changes_nothing(tokens: [Token], batch: [Change]) {
   require is_rising(tokens), is_well_formed(batch)
