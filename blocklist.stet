@@ -109,6 +109,7 @@ pub fn Blocklist.apply(edit self, changes: [Change]) -> Summary fails Malformed 
   claim if fails { identical(self, old self) }
 
   claim if succeeds { @tokens() == after and is_update(before, changes, @tokens()) }
+  claim if succeeds { result.describes(before, @tokens()) }
   claim @capacity() == (old self).capacity()
 
   // No card is unblocked by accident, none is blocked by accident, and no addition is lost.

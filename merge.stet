@@ -13,9 +13,12 @@
 
 import ./batch { Change, Token, change_after, change_before, count_additions, is_well_formed }
 import ./order { is_rising }
-import ./plan { Plan, Snapshot, growth_is_limited, plan_ends, plan_for, plan_step, search_is_safe }
+import ./plan {
+  Plan, Snapshot, count_insertion, count_stretch, growth_is_limited, plan_ends, plan_for, plan_step,
+  search_is_safe,
+}
 import ./search { locate_backward, locate_forward }
-import ./update { updated }
+import ./update { count_added, count_unmoved, updated }
 
 // Every write of a merge goes through this, so that tests can watch each one and proofs can count
 // them.
@@ -34,6 +37,14 @@ pub trait Storage {
 
 // How many tokens a batch added and removed, and how many survivors it had to move.
 pub data Summary { added: Size = 0, removed: Size = 0, moved: Size = 0 }
+
+// Each token of the new list was added, was moved or stayed, and the old list's others were
+// removed.
+pub spec fn Summary.describes(self, before: [Token], after: [Token]) -> Bool {
+  @added == count_added(before, after, after.size)
+    and @moved == after.size - @added - count_unmoved(before, after, after.size)
+    and @removed == before.size - (after.size - @added)
+}
 
 // The size that a list would have after a well-formed batch, if that's more than `limit`.
 pub simd fn size_over_limit(
@@ -85,10 +96,11 @@ internal simd fn merge<S: Storage>(edit storage: S, size: Size, batch: [Change])
   proved require is_rising(storage.contents()[..size]), is_well_formed(batch)
   proved require updated(storage.contents()[..size], batch).size <= storage.contents().size
   claim plan.has_filled(storage.snapshot(), (old storage).snapshot(), 0, plan.after.size)
-  claim size + result.added - result.removed == plan.after.size
+  claim result.describes(plan.before, plan.after)
   claim never panics
 
   proof plan_ends(plan)
+  proof count_stretch(plan, 0, 0, plan.source(0))
   if batch.is_empty() { return Summary {} }
 
   // The current stretch starts at `source`, and belongs at `target`.
@@ -114,8 +126,11 @@ internal simd fn merge<S: Storage>(edit storage: S, size: Size, batch: [Change])
       if target > source { plan.target(run_start) } else { target },
     )
     invariant 0 <= added <= index and 0 <= unmoved <= target - added <= source
+    invariant added == plan.added(target) and unmoved == plan.unmoved(target)
 
     proof plan_step(plan, index)
+    proof count_stretch(plan, source, target, plan.source(index) - source)
+    proof count_insertion(plan, index)
     proof search_is_safe(plan, index, storage.contents()[..size])
     splice = locate_forward(storage.contents()[..size], searched, change)
     searched = splice.resume
@@ -149,6 +164,7 @@ internal simd fn merge<S: Storage>(edit storage: S, size: Size, batch: [Change])
   }
 
   length = size - source
+  proof count_stretch(plan, source, target, length)
   if target < source { storage.move_block(source, target, length) }
   if target == source { unmoved += length }
   if target > source {

@@ -7,7 +7,7 @@
 import ./batch { Change, Token, count_additions, is_well_formed }
 import ./order { is_rising, place }
 import ./search { can_locate }
-import ./update { is_update, needs_write, updated }
+import ./update { count_added, count_unmoved, is_update, needs_write, updated }
 
 pub spec data Plan { before: List<Token>, batch: List<Change>, after: List<Token> }
 
@@ -40,6 +40,10 @@ pub spec fn Plan.has_stretch(self, from: Int, to: Int, count: Int) -> Bool {
     and to + count <= @after.size
     and every i in to..to + count { @after[i] == @before[i - to + from] }
 }
+
+pub spec fn Plan.added(self, end: Int) -> Int { count_added(@before, @after, end) }
+
+pub spec fn Plan.unmoved(self, end: Int) -> Int { count_unmoved(@before, @after, end) }
 
 // What each slot of the storage holds, and how many times it has been written.
 pub spec data Snapshot { tokens: List<Token>, writes: List<Int> }
@@ -162,4 +166,29 @@ pub proof fn search_is_safe(plan: Plan, index: Int, slots: [Token]) {
   next_place(plan.before, change.first())
   prove every i in 0..slots.size { (slots[i] < change.first()) == (i < plan.source(index)) }
   prove every i in 0..slots.size { (slots[i] <= change.last()) == (i < from) }
+}
+
+// A stretch has no new tokens. Either all of its tokens stay where they are, or none does.
+pub proof fn count_stretch(plan: Plan, from: Int, to: Int, count: Int) {
+  require is_rising(plan.before), plan.has_stretch(from, to, count)
+  decreases count
+  claim plan.added(to + count) == plan.added(to)
+  claim plan.unmoved(to + count) == plan.unmoved(to) + if from == to { count } else { 0 }
+
+  if count > 0 { count_stretch(plan, from, to, count - 1) }
+}
+
+// An addition that isn't listed yet is one new token.
+pub proof fn count_insertion(plan: Plan, index: Int) {
+  require plan.is_valid(), 0 <= index < plan.batch.size
+
+  spec at = plan.target(index)
+  claim if plan.batch[index] is :add(token)
+      and place(plan.before, token + 1) == plan.source(index) {
+    plan.added(at + 1) == plan.added(at) + 1 and plan.unmoved(at + 1) == plan.unmoved(at)
+  }
+
+  plan_ends(plan)
+  plan_step(plan, index)
+  next_place(plan.before, plan.batch[index].first())
 }

@@ -38,6 +38,16 @@ pub spec fn needs_write(before: [Token], after: [Token], slot: Int) -> Bool {
   0 <= slot < after.size and (slot >= before.size or before[slot] != after[slot])
 }
 
+// How many of the new list's first `end` tokens weren't in the old one.
+pub spec fn count_added(before: [Token], after: [Token], end: Int) -> Int {
+  range_list(0, end).count(slot => after.get(slot) is some(token) and not before.has(token))
+}
+
+// How many of the new list's first `end` tokens are in the slot that they were in before.
+pub spec fn count_unmoved(before: [Token], after: [Token], end: Int) -> Int {
+  range_list(0, end).count(slot => not needs_write(before, after, slot))
+}
+
 // A list that a batch has been applied to is already what the batch asks for.
 pub proof fn repeat_changes_nothing(tokens: [Token], batch: [Change]) {
   require is_rising(tokens), is_well_formed(batch)
