@@ -27,6 +27,8 @@ pub type Summary = merge.Summary
 pub type Blocklist { slots: Slots, ruler: Ruler, pub readonly size: Size }
   where size <= slots.tokens.size
   claim is_rising(@slots.tokens[..@size])
+  // A stale ruler would give the right answers, but slowly, so no other claim would notice it.
+  claim @ruler == Ruler.new(@slots.keys(@size))
 
 // The token at this index isn't above the one before it.
 pub data Unsorted { index: Int }
