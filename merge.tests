@@ -1,4 +1,5 @@
 import random
+import ./cache { row_size }
 import ./model
 
 type Write = token(Token, Size) | block(Size, Size, Size)
@@ -124,6 +125,29 @@ test "every batch on every list, in a world of five tokens" {
   for members in 0..32 {
     tokens = [Token(0), 1, 2, 3, 4].filter(token => ((members >> Int(token)) & 1) == 1)
     for batch in batches { _ = checked_merge(tokens, batch) }
+  }
+}
+
+// A search only takes its strides where it has a row or more to go through. So here the world has a
+// row above it and more than one below, where it straddles the edge of a line or of a stride. With
+// a gap, its tokens have others between them, which only a range can remove.
+test "every batch on every list, in a world of five tokens inside a long list" {
+  set_time_limit(120s)
+  (below, gap) = each((row_size + 6, 0), (3 * row_size - 2, 0), (row_size, row_size / 2))
+  world = List.filled_by(5, n => Token(below + n * (gap + 1)))
+  all = List.filled_by(Int(world[4]) + 1 + row_size, n => Token(n))
+  batches = all_batches(0, 5).map(batch => batch.map(change => renamed(change, world)))
+  members = each(0..32)
+  tokens =
+    all.filter(token => if world.find(token) is some(n) { (members >> n) & 1 == 1 } else { true })
+  for batch in batches { _ = checked_merge(tokens, batch) }
+}
+
+fn renamed(change: Change, world: [Token]) -> Change {
+  match change {
+    :add(n) => :add(world[Int(n)])
+    :remove(n) => :remove(world[Int(n)])
+    :remove_range(first, last) => :remove_range(world[Int(first)], world[Int(last)])
   }
 }
 
