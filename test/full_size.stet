@@ -1,6 +1,9 @@
 // Runs nightly batches of several shapes on ten million tokens, and checks each outcome against a
 // plain merge into a second list. It prints how long both took. Then it does the same for many
-// short lists, since only a built program runs the real vector instructions.
+// short lists.
+//
+// As a script, this gets a development build, which keeps every guard and uses no vectors.
+// vector_code.sh runs it again on the real instructions.
 
 import blocklist { Blocklist, Change, Summary, Token, WouldNotFit }
 import random
@@ -147,6 +150,35 @@ fn run_short_list(edit rng: random.Rng) {
   }
 }
 
+// Moves a block of every length up to three rows by every distance up to a row and a line, to the
+// left and then back, so that each mask and each overlap of the vector stores is used. `start` is
+// where it lands on the left.
+fn run_block_moves(start: Size) {
+  for count in 0..=96 {
+    for distance in 1..=40 {
+      // As many tokens come just above the block as go just below it, so only the block moves.
+      tokens = List.filled_by(start + distance + count + 100, n => Token(100 * n))
+      gone = tokens[start..start + distance]
+      extra = List.filled_by(distance, n => tokens[start + distance + count] - 50 + Token(n))
+      var list = Blocklist.from_storage(copy tokens, tokens.size)
+      check_move(edit list, [removal_of(gone)].list() + additions_of(extra), count)
+      check_move(edit list, additions_of(gone) + [removal_of(extra)], count)
+    }
+  }
+}
+
+fn additions_of(tokens: [Token]) -> List<Change> { tokens.map(token => Change.add(token)) }
+
+fn removal_of(tokens: [Token]) -> Change { :remove_range(tokens[0], tokens[tokens.size - 1]) }
+
+fn check_move(edit list: Blocklist, batch: [Change], count: Size) {
+  var expected = List<Token>()
+  plain_merge(list.tokens(), batch, edit expected)
+  check(list.apply(batch).moved == count, "the length of a block")
+  check(list.tokens() == expected, "the list after a block move")
+  check(expected.all(token => list.is_blocked(token)), "a lookup after a block move")
+}
+
 fn main() {
   var rng = random.new(1)
   tokens = starting_tokens(edit rng)
@@ -168,4 +200,7 @@ fn main() {
   run_night("1000 ranges", tokens, ranges)
   run_lookups(edit rng, tokens)
   for _ in 0..5000 { run_short_list(edit rng) }
+
+  // These cover each place in a cache line, just below the directory's second entry.
+  for start in 240..248 { run_block_moves(start) }
 }
