@@ -65,7 +65,6 @@ pub fn validate(batch: [Change]) -> Size fails Malformed {
   for index in 0..batch.size {
     invariant if index < batch.size { change == batch[index] }
     invariant if index > 0 { highest == batch[index - 1].last() }
-    invariant additions == count_additions(batch[..index])
 
     if change.first() > change.last() { fail :reversed_range(index) }
     if change.first() <= highest and index > 0 { fail :out_of_order(index) }

@@ -84,7 +84,6 @@ pub inline fn move_tokens(edit tokens: [Token], from: Size, to: Size, count: Siz
     move_row(edit tokens, from + count - left, to + count - left, left)
   } else {
     while left > row_size {
-      invariant 0 <= left <= count
       invariant is_moved(tokens, old tokens, from + left, to + left, count - left)
 
       left -= row_size

@@ -60,7 +60,6 @@ pub simd fn size_over_limit(
 
   spec plan = plan_for(tokens, batch)
   proof plan_ends(plan)
-  proof growth_is_limited(plan, 0)
 
   // This starts as if every addition were new and nothing were removed, and each search can only
   // lower it. So they stop as soon as it's low enough, which may be before the first.
@@ -81,6 +80,8 @@ pub simd fn size_over_limit(
     size -= Int(change is :add(_)) - splice.inserted + (splice.end - splice.start)
     prove count_additions(batch[index..])
       == Int(change is :add(_)) + count_additions(batch[index + 1..])
+
+    // This is why it's safe to stop early.
     prove size >= needed
     if size <= limit { return none }
     change = change_after(batch, index)
@@ -100,7 +101,6 @@ internal simd fn merge<S: Storage>(edit storage: S, size: Size, batch: [Change])
   claim never panics
 
   proof plan_ends(plan)
-  proof count_stretch(plan, 0, 0, plan.source(0))
   if batch.is_empty() { return Summary {} }
 
   // The current stretch starts at `source`, and belongs at `target`.

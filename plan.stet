@@ -123,7 +123,6 @@ pub proof fn plan_step(plan: Plan, index: Int) {
   claim plan.has_stretch(from, to, plan.source(index + 1) - from)
 
   same_between(plan, change.last() + 1, plan.bound(index + 1))
-  next_place(plan.before, change.first())
   next_place(plan.after, change.first())
 }
 
@@ -134,7 +133,6 @@ pub proof fn growth_is_limited(plan: Plan, index: Int) {
   claim plan.after.size - plan.target(index)
     <= plan.before.size - plan.source(index) + count_additions(plan.batch[index..])
 
-  plan_ends(plan)
   if index < plan.batch.size {
     plan_step(plan, index)
     growth_is_limited(plan, index + 1)
@@ -161,11 +159,10 @@ pub proof fn search_is_safe(plan: Plan, index: Int, slots: [Token]) {
   claim can_locate(slots, change)
   claim place(slots, change.first()) == plan.source(index), place(slots, change.last() + 1) == from
 
-  plan_ends(plan)
-  plan_step(plan, index)
   next_place(plan.before, change.first())
+
+  // Each slot is on the same side of the change as it was in the old list.
   prove every i in 0..slots.size { (slots[i] < change.first()) == (i < plan.source(index)) }
-  prove every i in 0..slots.size { (slots[i] <= change.last()) == (i < from) }
 }
 
 // A stretch has no new tokens. Either all of its tokens stay where they are, or none does.
@@ -188,7 +185,5 @@ pub proof fn count_insertion(plan: Plan, index: Int) {
     plan.added(at + 1) == plan.added(at) + 1 and plan.unmoved(at + 1) == plan.unmoved(at)
   }
 
-  plan_ends(plan)
   plan_step(plan, index)
-  next_place(plan.before, plan.batch[index].first())
 }

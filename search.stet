@@ -82,8 +82,6 @@ inline fn gallop_forward(tokens: [Token], from: Size, is_before: fn(Token) -> Bo
 
   var low = from, stride = row_size
   while is_before(tokens[low + stride - 1]) {
-    invariant turns_in(tokens, low, tokens.size, is_before) and is_stride(stride)
-
     low += stride
     stride *= 2
     if stride > tokens.size - low {
@@ -102,8 +100,6 @@ inline fn gallop_backward(tokens: [Token], from: Size, is_before: fn(Token) -> B
 
   var high = from, stride = row_size
   while not is_before(tokens[high - stride]) {
-    invariant turns_in(tokens, 0, high, is_before) and is_stride(stride)
-
     high -= stride
     stride *= 2
     if stride > high {

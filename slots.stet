@@ -73,7 +73,7 @@ pub Slots is Storage {
     move_tokens(edit @tokens, from, to, count)
     var entry = entries_for(to)
     while entry * directory_stride < to + count {
-      invariant entries_for(to) <= entry and @directory.size == entries_for(@tokens.size)
+      // Only the entries that are still to come can be stale.
       invariant every other, key in @directory {
         entry <= other < entries_for(to + count) or key == @tokens[other * directory_stride]
       }
