@@ -43,7 +43,7 @@ pub inline fn line_has(tokens: [Token], at: Size, token: Token) -> Bool {
 }
 
 // Writes a token if `count` is 1, and nothing if it's 0, without a branch.
-pub inline fn put_token(edit tokens: [Token], at: Size, token: Token, count: Size) {
+internal inline fn put_token(edit tokens: [Token], at: Size, token: Token, count: Size) {
   require count <= 1
   proved require at + count <= tokens.size
   claim is_same_outside(tokens, old tokens, at, at + count)
@@ -55,7 +55,7 @@ pub inline fn put_token(edit tokens: [Token], at: Size, token: Token, count: Siz
 
 // Does what `copy_items` does. That branches on a block's length, which a merge's blocks make
 // impossible to predict, whereas this treats every length up to a row alike.
-pub inline fn move_tokens(edit tokens: [Token], from: Size, to: Size, count: Size) {
+internal inline fn move_tokens(edit tokens: [Token], from: Size, to: Size, count: Size) {
   proved require max(from, to) + count <= tokens.size
   claim is_moved(tokens, old tokens, from, to, count)
 
@@ -138,7 +138,7 @@ inline fn store_line(
 
 // A search skips too much for the processor to see it as a scan. So one that has gone up from
 // `from` to `to` prefetches as many tokens as it passed, for the searches and moves that follow it.
-pub inline fn read_ahead_up(tokens: [Token], from: Size, to: Size) {
+internal inline fn read_ahead_up(tokens: [Token], from: Size, to: Size) {
   proved require max(from, to) <= tokens.size
 
   if to - from > band_size { return }

@@ -22,7 +22,7 @@ import ./update { count_added, count_unmoved, updated }
 
 // Every write of a merge goes through this, so that tests can watch each one and proofs can count
 // them.
-pub trait Storage {
+internal trait Storage {
   contents(self) -> [Token]
   spec snapshot(self) -> Snapshot
 
@@ -47,7 +47,7 @@ pub spec fn Summary.describes(self, before: [Token], after: [Token]) -> Bool {
 }
 
 // The size that a list would have after a well-formed batch, if that's more than `limit`.
-pub simd fn size_over_limit(
+internal simd fn size_over_limit(
   tokens: [Token],
   batch: [Change],
   additions: Size,

@@ -38,7 +38,7 @@ pub spec fn can_locate(tokens: [Token], change: Change) -> Bool {
 }
 
 // Locates a change that lies at or after `from`. Tokens before `from` aren't read.
-pub inline fn locate_forward(tokens: [Token], from: Size, change: Change) -> Splice {
+internal inline fn locate_forward(tokens: [Token], from: Size, change: Change) -> Splice {
   proved require can_locate(tokens, change), from <= place(tokens, change.first())
   claim result.is_for(tokens, change), 0 <= result.resume <= result.start
   claim never panics
@@ -56,7 +56,7 @@ pub inline fn locate_forward(tokens: [Token], from: Size, change: Change) -> Spl
 }
 
 // Locates a change that lies at or before `from`, searching down.
-pub inline fn locate_backward(tokens: [Token], from: Size, change: Change) -> Splice {
+internal inline fn locate_backward(tokens: [Token], from: Size, change: Change) -> Splice {
   proved require can_locate(tokens, change), place(tokens, change.first()) <= from <= tokens.size
   claim result.is_for(tokens, change), result.start <= result.resume <= tokens.size
   claim never panics
