@@ -66,21 +66,33 @@ test/full_size.stet times other batches on a full list, beside a plain merge tha
 Those take longer than the nights above because there's no memory to keep a change's place in. It's searched for once more if the list is too full to be sure of the fit, and once more if its stretch shifts right.
 
 ## What's proved
+These hold for every list that the package can make, and every batch.
+
+- After a batch, a card is blocked exactly if the batch added it, or it was blocked before and the batch didn't remove it. The list is always sorted and packed, with no token twice.
+- `is_blocked` says exactly whether the token is listed. The directory always matches the storage.
+- A batch is refused as malformed exactly when a range is reversed or a change isn't wholly above the one before it, and the refusal names the first such change. No batch that's accepted both adds and removes a token.
+- Any other batch is refused exactly when the final list wouldn't fit, and the refusal gives the number of slots that it would need.
 - A batch that's refused leaves the list and its directory exactly as they were.
-- A batch is refused as malformed exactly when a range is reversed or a change isn't wholly above the one before it. No batch that's accepted both adds and removes a token.
-- The directory always matches the storage. On a sorted list, `is_blocked` says exactly whether the token is listed, and it never panics. That a batch keeps the list sorted is only tested.
-- `from_storage` accepts exactly the lists that are sorted with no repeats, and keeps their tokens.
-- `apply` never loops forever.
+- A batch writes a slot once if the new list needs a token there that the old list didn't have there, and otherwise never. So each survivor moves at most once, and a token that's already in its final place isn't rewritten.
+- A batch that has been accepted is accepted again, and then writes nothing and reports no changes.
+- The summary's three counts are right.
+- `from_storage` accepts exactly the lists that are sorted with no repeats, and keeps their tokens. Otherwise it names the first token that's out of order.
+- `apply` never loops forever, and nothing in the package panics, unless `from_storage` is given a size that's more than its storage's. That's checked at run time.
 
 The compiler also checks that `apply` and `is_blocked` never allocate.
 
+The claims are on `Blocklist` in blocklist.stet, apart from the one on a repeated batch, which is in proved.stet. They use the terms in update.stet, order.stet and batch.stet. plan.stet has the reasoning for the merge.
+
+## Where the proofs stop
+- They're about the source. They trust the compiler and Stet's libraries, including the vector store, and suppose that memory doesn't run out.
+- Writes are counted in slots.stet, where a block move counts once for each slot that it lands on. The move is proved to deliver the right tokens, and to keep its vector stores inside the block, but not to store to each of those slots only once. Writes to the directory aren't counted.
+- They say nothing about speed, or about a power cut in the middle of a batch.
+
+Some checks that are proved never to fail are still in the built code.
+
 ## What's only tested
-The merge is compared with a plain version (model.tests), on every list and batch over five tokens and on random longer ones, in storage that records each write. Those tests and the ones for `apply` check that:
-- the list ends up sorted, with just the right tokens
-- a batch is refused for its size only if the final list wouldn't fit
-- each survivor moves at most once, and a slot that already has the right token isn't written
-- applying a batch again writes nothing.
+- **The built code.** test/full_size.stet compares it with a plain merge, on ten million tokens, on thousands of random lists, and on block moves of every short length and distance. test/vector_code.sh runs that on two optimized builds: the widest version that the machine has, and the one without AVX-512. Nothing runs the versions for arm64, or for an x86-64 processor without AVX2, unless the tests are run on one.
+- **That it does little work.** Tests check that a search's probes grow with the log of its distance, that changes which do nothing don't split a block, and that a lookup's first guess is close on random tokens.
+- **The wording of the refusals.**
 
-The vector code that moves a block is compared with a plain copy. Tests run it a lane at a time, so test/full_size.stet also compares the built package with a plain merge, on thousands of random lists.
-
-The indexes and sums in the merge that aren't proved safe are checked at run time.
+As a check on the claims themselves, the merge is also compared with a plain version (model.tests), in storage that records each write. That's done for random lists, and for every list and batch over five tokens, both alone and inside a list that's long enough for the searches to take their strides.
