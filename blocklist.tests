@@ -1,4 +1,5 @@
 import random
+import tasks
 import ./model
 
 test "a new list blocks nothing, not even the token that fills its spare slots" {
@@ -17,6 +18,15 @@ test "a saved list that isn't in order is refused" {
   expect Blocklist.from_storage([4, 4], 2) fails Unsorted { index: 1 }
   expect "{Unsorted { index: 1 }}" == "the token at index 1 isn't above the one before it"
 }
+
+test "making or restoring a list needs no room for a second copy" {
+  size = 100_000
+  limits = tasks.Limits { memory: 8 * size + 8 * size / 4 }
+  expect tasks.isolated(limits, () => Blocklist.new(size).capacity()) == size
+  expect tasks.isolated(limits, () => Blocklist.from_storage(tens(size), size).size) == size
+}
+
+fn tens(count: Size) -> List<Token> { List.filled_by(count, n => Token(10 * n)) }
 
 test "a batch adds, removes and reports what it did" {
   var list = Blocklist.from_storage([10, 20, 30, 40, 50, 0], 5)
