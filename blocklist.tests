@@ -61,6 +61,24 @@ test "a bad change at the end of a batch stops all of it, and is reported before
   expect list.tokens() == [10, 20, 30]
 }
 
+// The count of writes can't see a slot being given the token that it already has, but going over
+// the rest of the list would take far longer than this allows.
+test "a batch that moves one token does little work, however long the list is" {
+  size = 1_000_000
+  token = Token(10 * each(size / 2, size - 2))
+  moved = tasks.isolated(tasks.Limits { cpu: :total(5s) }, () => {
+    var list = Blocklist.from_storage(tens(size), size), total = 0
+    for _ in 0..10_000 {
+      total += list.apply([:remove(token), :add(token + 15)]).moved
+      total += list.apply([:add(token), :remove(token + 15)]).moved
+    }
+
+    total
+  })
+
+  expect moved == 20_000
+}
+
 test "a short list agrees with the plain version, night after night" (seed: u64) {
   check_nights(seed, limit: 40, max_spare: 5)
 }
