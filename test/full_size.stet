@@ -122,6 +122,14 @@ fn random_batch(edit rng: random.Rng, tokens: [Token]) -> List<Change> {
   batch
 }
 
+// Leaves a list where it is, or raises it to straddle 2^63 or to end on the highest token. A vector
+// comparison that took tokens as signed would only go wrong up there.
+fn raise_at_random(edit rng: random.Rng, edit tokens: [Token]) {
+  highest = tokens.last() else return
+  offset = [0, (Token(1) << 63) - highest / 2, u64.max_value() - highest][rng.below(3)]
+  for edit token in tokens { token += offset }
+}
+
 fn run_short_list(edit rng: random.Rng) {
   (size, bits, is_even) = (rng.below(1 << rng.below(15)), rng.below(50), rng.below(2) == 0)
   var expected = List<Token>(), after = List<Token>()
@@ -129,6 +137,7 @@ fn run_short_list(edit rng: random.Rng) {
     expected.push((expected.last() else 0) + random_gap(edit rng, bits, is_even))
   }
 
+  raise_at_random(edit rng, edit expected)
   spare = List.filled(rng.below(1 << rng.below(10)), rng.next())
   var list = Blocklist.from_storage(expected + spare, size)
   for _ in 0..5 {
@@ -145,7 +154,8 @@ fn run_short_list(edit rng: random.Rng) {
     check(list.tokens() == expected, "a short list")
     for at, token in expected {
       check(list.is_blocked(token), "a blocked card")
-      check(list.is_blocked(token + 1) == (expected.get(at + 1) == token + 1), "the next card up")
+      next = token +% 1
+      check(list.is_blocked(next) == (expected.get(at + 1) == next), "the next card up")
     }
   }
 }
@@ -199,7 +209,7 @@ fn main() {
 
   run_night("1000 ranges", tokens, ranges)
   run_lookups(edit rng, tokens)
-  for _ in 0..5000 { run_short_list(edit rng) }
+  for _ in 0..15_000 { run_short_list(edit rng) }
 
   // These cover each place in a cache line, just below the directory's second entry.
   for start in 240..248 { run_block_moves(start) }
