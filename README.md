@@ -25,13 +25,17 @@ demo/main.stet is a longer example, with batches that are repeated and refused.
 
 | Call | What it does |
 |-|-|
-| `Blocklist.new(capacity)` | Makes an empty list. It takes 8 bytes a slot, and 1/256 as much again for the directory. |
+| `Blocklist.new(capacity)` | Makes an empty list. It takes 8 bytes a slot, and 1/256 as much again for the directory. The system may only supply that memory as the slots are first used. |
 | `Blocklist.from_storage(storage, size)` | Takes over a `List<u64>` whose first `size` slots hold a saved list. It isn't copied unless you go on using it. Fails with `Unsorted`, and panics if `size` is more than the storage's. |
 | `apply(changes)` | Applies a whole batch, and returns how many tokens were `added`, `removed` and `moved`. Fails with `Malformed` or `WouldNotFit`. |
 | `is_blocked(token)` | The check at the counter. It finds the token's page in a directory of every 256th token, and usually reads just 256 bytes of that page. |
 | `tokens()`, `size`, `capacity()` | Read the list, as you would to save it. |
 
 A token is any u64. A change is `:add(token)`, `:remove(token)` or `:remove_range(first, last)`, which includes both ends. Each change has to lie wholly above the one before it, so no token is named twice. Adding a listed token or removing an absent one does nothing. Only the final size has to fit.
+
+`from_storage` only checks a saved list's order. It can't tell that tokens are missing or damaged, so save a checksum with them.
+
+A program that says `must not panic` can't be released if it calls `apply`, because Stet doesn't carry the proofs of some guards over from an added package. Write `must only panic explicitly` instead, and put `claim never panics` on your functions that call the package.
 
 ## How it works
 Each change's place is found by searching on from the last one, in strides that double (search.stet). The changes cut the survivors into stretches, and each moves as one block (merge.stet). A stretch that shifts left moves at once. Those that shift right wait until removals cancel the shift or the list ends, and then move from the top down, so nothing unread is overwritten. Each write refreshes the directory entries that it covers (slots.stet).
@@ -41,7 +45,7 @@ Searches and moves work on whole cache lines, and read ahead of themselves (cach
 A lookup reckons from the token's value which page it's in, and where in that page (lookup.stet). It checks each guess, and falls back on a binary search, so tokens that aren't evenly spread only make it slower.
 
 ## How fast it is
-These times are for ten million tokens, on one core of a server's Xeon. Nothing needs memory beyond the list's 80 MB and the directory's 0.3 MB.
+These times are for ten million tokens, on one core of a server's Xeon. The list takes 80 MB and the directory 0.3 MB. The caller also has to hold the whole batch, at 24 bytes a change.
 
 bench/hundred_nights.stet runs a hundred nights and days on random tokens, in 1.1 s of the package's time. To repeat it, run `stet build bench/hundred_nights.stet -o tmp/nights && tmp/nights`.
 
@@ -51,7 +55,7 @@ bench/hundred_nights.stet runs a hundred nights and days on random tokens, in 1.
 | A night of 1,000,000 | 22 ms | 47 ms |
 | One of a day's 50,000 checks | 60 ns | 80 ns |
 
-On tokens that are bunched in clusters, a check takes about twice as long.
+On tokens that are bunched in clusters, a check takes two or three times as long.
 
 test/full_size.stet times other batches on a full list, beside a plain merge that needs a second list.
 
@@ -73,7 +77,7 @@ These hold for every list that the package can make, and every batch.
 - A batch is refused as malformed exactly when a range is reversed or a change isn't wholly above the one before it, and the refusal names the first such change. No batch that's accepted both adds and removes a token.
 - Any other batch is refused exactly when the final list wouldn't fit, and the refusal gives the number of slots that it would need.
 - A batch that's refused leaves the list and its directory exactly as they were.
-- A batch writes a slot once if the new list needs a token there that the old list didn't have there, and otherwise never. So each survivor moves at most once, and a token that's already in its final place isn't rewritten.
+- A slot gets one write, by a block move or an addition, if it needs a different token. Otherwise it gets none. So each survivor moves at most once, and no move lands on a token that's already in its final place.
 - A batch that has been accepted is accepted again, and then writes nothing and reports no changes.
 - The summary's three counts are right.
 - `from_storage` accepts exactly the lists that are sorted with no repeats, and keeps their tokens. Otherwise it names the first token that's out of order.
@@ -85,14 +89,16 @@ The claims are on `Blocklist` in blocklist.stet, apart from the one on a repeate
 
 ## Where the proofs stop
 - They're about the source. They trust the compiler and Stet's libraries, including the vector store, and suppose that memory doesn't run out.
-- Writes are counted in slots.stet, where a block move counts once for each slot that it lands on. The move is proved to deliver the right tokens, and to keep its vector stores inside the block, but not to store to each of those slots only once. Writes to the directory aren't counted.
+- A write isn't one store by the processor. A block move's stores can overlap, and without AVX-512 they've been seen to put the same token in a slot four times. Writes to the directory aren't counted.
+- A write is proved to change no other slot, but not that it never stores a token back where it already is. A test would only notice that if it went over much of the list.
 - They say nothing about speed, or about a power cut in the middle of a batch.
 
 Some checks that are proved never to fail are still in the built code.
 
 ## What's only tested
 - **The built code.** test/full_size.stet compares it with a plain merge, on ten million tokens, on thousands of random lists, and on block moves of every short length and distance. test/vector_code.sh runs that on two optimized builds: the widest version that the machine has, and the one without AVX-512. Nothing runs the versions for arm64, or for an x86-64 processor without AVX2, unless the tests are run on one.
-- **That it does little work.** Tests check that a search's probes grow with the log of its distance, that changes which do nothing don't split a block, and that a lookup's first guess is close on random tokens.
+- **That it does little work.** Tests check that a search's probes grow with the log of its distance, that changes which do nothing don't split a block, that a small batch doesn't go over the rest of a long list, and that a lookup's first guess is close on random tokens.
+- **That making or restoring a list takes no second copy of it.**
 - **The wording of the refusals.**
 
 As a check on the claims themselves, the merge is also compared with a plain version (model.tests), in storage that records each write. That's done for random lists, and for every list and batch over five tokens, both alone and inside a list that's long enough for the searches to take their strides.
