@@ -19,6 +19,11 @@ test "a saved list that isn't in order is refused" {
   expect "{Unsorted { index: 1 }}" == "the token at index 1 isn't above the one before it"
 }
 
+test "a saved count that's more than the storage's size is refused" {
+  expect Blocklist.from_storage([10, 20, 30], 4) fails _
+  expect Blocklist.from_storage([10, 20, 30], 3).tokens() == [10, 20, 30]
+}
+
 test "making or restoring a list needs no room for a second copy" {
   size = 100_000
   limits = tasks.Limits { memory: 8 * size + 8 * size / 4 }
