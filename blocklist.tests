@@ -24,6 +24,15 @@ test "a saved count that's more than the storage's size is refused" {
   expect Blocklist.from_storage([10, 20, 30], 3).tokens() == [10, 20, 30]
 }
 
+test "restoring gives exactly the saved list, or refuses" (storage: List<Token>, count: Int) {
+  if storage.slice(0, count) is some(saved) and saved == Set.of(saved).keys().sorted() {
+    list = Blocklist.from_storage(storage, count)
+    expect list.tokens() == saved and list.capacity() == storage.size
+  } else {
+    expect Blocklist.from_storage(storage, count) fails _
+  }
+}
+
 test "making or restoring a list needs no room for a second copy" {
   size = 100_000
   limits = tasks.Limits { memory: 8 * size + 8 * size / 4 }
