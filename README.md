@@ -26,14 +26,14 @@ demo/main.stet is a longer example, with batches that are repeated and refused.
 | Call | What it does |
 |-|-|
 | `Blocklist.new(capacity)` | Makes an empty list. It takes 8 bytes a slot, and 1/256 as much again for the directory. The system may only supply that memory as the slots are first used. |
-| `Blocklist.from_storage(storage, size)` | Takes over a `List<u64>` whose first `size` slots hold a saved list. It isn't copied unless you go on using it. Fails with `Unsorted`, and panics if `size` is more than the storage's. |
+| `Blocklist.from_storage(storage, size)` | Takes over a `List<u64>` whose first `size` slots hold a saved list. It isn't copied unless you go on using it. Fails with `BadCount` if `size` is negative or more than the storage's, and otherwise with `Unsorted` if the tokens are out of order. `BadCount` gives the `count` and the `storage_size`. |
 | `apply(changes)` | Applies a whole batch, and returns how many tokens were `added`, `removed` and `moved`. Fails with `Malformed` or `WouldNotFit`. |
 | `is_blocked(token)` | The check at the counter. It finds the token's page in a directory of every 256th token, and usually reads just 256 bytes of that page. |
 | `tokens()`, `size`, `capacity()` | Read the list, as you would to save it. |
 
 A token is any u64. A change is `:add(token)`, `:remove(token)` or `:remove_range(first, last)`, which includes both ends. Each change has to lie wholly above the one before it, so no token is named twice. Adding a listed token or removing an absent one does nothing. Only the final size has to fit.
 
-`from_storage` only checks a saved list's order. It can't tell that tokens are missing or damaged, so save a checksum with them.
+`from_storage` only checks a saved list's count and order. It can't tell that tokens are missing or damaged, so save a checksum with them.
 
 A program that says `must not panic` can't be released if it calls `apply`, because Stet doesn't carry the proofs of some guards over from an added package. Write `must only panic explicitly` instead, and put `claim never panics` on your functions that call the package.
 
@@ -80,12 +80,12 @@ These hold for every list that the package can make, and every batch.
 - A slot gets one write, by a block move or an addition, if it needs a different token. Otherwise it gets none. So each survivor moves at most once, and no move lands on a token that's already in its final place.
 - A batch that has been accepted is accepted again, and then writes nothing and reports no changes.
 - The summary's three counts are right.
-- `from_storage` accepts exactly the lists that are sorted with no repeats, and keeps their tokens. Otherwise it names the first token that's out of order.
-- `apply` never loops forever, and nothing in the package panics, unless `from_storage` is given a size that's more than its storage's. That's checked at run time.
+- `from_storage` refuses a count exactly when it's negative or more than the storage's size, and gives both numbers. With any other count, it accepts exactly the lists that are sorted with no repeats, and keeps their tokens. Otherwise it names the first token that's out of order.
+- `apply` never loops forever, and nothing in the package panics, whatever storage, count, batch or card it's given.
 
 The compiler also checks that `apply` and `is_blocked` never allocate.
 
-The claims are on `Blocklist` in blocklist.stet, apart from the one on a repeated batch, which is in proved.stet. They use the terms in update.stet, order.stet and batch.stet. plan.stet has the reasoning for the merge.
+The claims are on `Blocklist` in blocklist.stet, apart from those on a repeated batch and on a whole run without a panic, which are in proved.stet. They use the terms in update.stet, order.stet and batch.stet. plan.stet has the reasoning for the merge.
 
 ## Where the proofs stop
 - They're about the source. They trust the compiler and Stet's libraries, including the vector store, and suppose that memory doesn't run out.

@@ -30,6 +30,15 @@ pub type Blocklist { slots: Slots, ruler: Ruler, pub readonly size: Size }
   // A stale ruler would give the right answers, but slowly, so no other claim would notice it.
   claim @ruler == Ruler.new(@slots.keys(@size))
 
+// The saved count is more than the storage's size, or is negative.
+pub data BadCount { count: Int, storage_size: Size }
+
+pub BadCount is Shown {
+  fn text(self) -> Text {
+    "the saved count is {@count}, and it has to be from 0 to the storage's size of {@storage_size}"
+  }
+}
+
 // The token at this index isn't above the one before it.
 pub data Unsorted { index: Int }
 
@@ -54,10 +63,16 @@ pub fn Blocklist.new(capacity: Size) -> Blocklist {
 }
 
 // Takes over storage whose first `size` slots hold a list, such as one that was saved. The other
-// slots become its room to grow.
-pub fn Blocklist.from_storage(take storage: List<Token>, size: Size) -> Blocklist fails Unsorted {
-  require size <= storage.size
-  claim succeeds == is_rising((old storage)[..size])
+// slots become its room to grow. `size` may come from a damaged file, so it can be any Int.
+pub fn Blocklist.from_storage(take storage: List<Token>, size: Int) -> Blocklist
+    fails BadCount | Unsorted {
+  spec fits = 0 <= size <= (old storage).size
+  claim succeeds == (fits and is_rising((old storage)[..size]))
+  claim (fails BadCount) == not fits
+  claim if fails BadCount { count, storage_size } {
+    count == size and storage_size == (old storage).size
+  }
+
   claim if fails Unsorted { index } {
     0 < index < size
       and is_rising((old storage)[..index])
@@ -68,6 +83,7 @@ pub fn Blocklist.from_storage(take storage: List<Token>, size: Size) -> Blocklis
     result.tokens() == (old storage)[..size] and result.capacity() == (old storage).size
   }
 
+  if size < 0 or size > storage.size { fail BadCount { count: size, storage_size: storage.size } }
   for index in 1..size {
     if storage[index - 1] >= storage[index] { fail Unsorted { index } }
   }

@@ -20,16 +20,47 @@ test "a saved list that isn't in order is refused" {
 }
 
 test "a saved count that's more than the storage's size is refused" {
-  expect Blocklist.from_storage([10, 20, 30], 4) fails _
-  expect Blocklist.from_storage([10, 20, 30], 3).tokens() == [10, 20, 30]
+  expect Blocklist.from_storage([10, 20, 30], 4) fails BadCount { count: 4, storage_size: 3 }
+  expect "{BadCount { count: 4, storage_size: 3 }}"
+    == "the saved count is 4, and it has to be from 0 to the storage's size of 3"
+
+  full = Blocklist.from_storage([10, 20, 30], 3)
+  expect full.tokens() == [10, 20, 30] and full.capacity() == 3
+}
+
+test "so is one that's far too large, or negative" {
+  count = each(4_294_967_295, Int.max_value(), -1, Int.min_value())
+  expect Blocklist.from_storage([10, 20, 30], count) fails BadCount { count, storage_size: 3 }
+}
+
+test "a bad count is reported before tokens that are out of order" {
+  expect Blocklist.from_storage([10, 30, 20], 4) fails BadCount { count: 4, storage_size: 3 }
+  expect Blocklist.from_storage([10, 30, 20], 3) fails Unsorted { index: 2 }
+  list = Blocklist.from_storage([10, 30, 20], 2)
+  expect list.tokens() == [10, 30] and list.capacity() == 3
+}
+
+test "empty storage holds just the empty list" {
+  list = Blocklist.from_storage([], 0)
+  expect list.size == 0 and list.capacity() == 0
+  expect Blocklist.from_storage([], 1) fails BadCount { count: 1, storage_size: 0 }
 }
 
 test "restoring gives exactly the saved list, or refuses" (storage: List<Token>, count: Int) {
-  if storage.slice(0, count) is some(saved) and saved == Set.of(saved).keys().sorted() {
+  saved = storage.slice(0, count) else {
+    expect Blocklist.from_storage(storage, count) fails BadCount {
+      count,
+      storage_size: storage.size,
+    }
+
+    return
+  }
+
+  if saved == Set.of(saved).keys().sorted() {
     list = Blocklist.from_storage(storage, count)
     expect list.tokens() == saved and list.capacity() == storage.size
   } else {
-    expect Blocklist.from_storage(storage, count) fails _
+    expect Blocklist.from_storage(storage, count) fails Unsorted { .. }
   }
 }
 
