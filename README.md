@@ -25,15 +25,17 @@ demo/main.stet is a longer example, with batches that are repeated and refused.
 
 | Call | What it does |
 |-|-|
-| `Blocklist.new(capacity)` | Makes an empty list. It takes 8 bytes a slot, and 1/256 as much again for the directory. The system may only supply that memory as the slots are first used. |
+| `Blocklist.new(capacity)` | Makes an empty list. It takes 8 bytes a slot, and 1/256 as much again for the directory. That memory is only reserved, so a system that overcommits may run short during a later batch, and not at startup. |
 | `Blocklist.from_storage(storage, size)` | Takes over a `List<u64>` whose first `size` slots hold a saved list. It isn't copied unless you go on using it. Fails with `BadCount` if `size` is negative or more than the storage's, and otherwise with `Unsorted` if the tokens are out of order. `BadCount` gives the `count` and the `storage_size`. |
 | `apply(changes)` | Applies a whole batch, and returns how many tokens were `added`, `removed` and `moved`. Fails with `Malformed` or `WouldNotFit`. |
 | `is_blocked(token)` | The check at the counter. It finds the token's page in a directory of every 256th token, and usually reads just 256 bytes of that page. |
 | `tokens()`, `size`, `capacity()` | Read the list, as you would to save it. |
 
-A token is any u64. A change is `:add(token)`, `:remove(token)` or `:remove_range(first, last)`, which includes both ends. Each change has to lie wholly above the one before it, so no token is named twice. Adding a listed token or removing an absent one does nothing. Only the final size has to fit.
+A token is any u64. A change is `:add(token)`, `:remove(token)` or `:remove_range(first, last)`, which includes both ends. Each change has to lie wholly above the one before it, so a batch that names a token twice is malformed, even if it only repeats a change. Adding a listed token or removing an absent one does nothing. Only the final size has to fit.
 
-`from_storage` only checks a saved list's count and order. It can't tell that tokens are missing or damaged, so save a checksum with them.
+An update takes no extra memory, and so it runs on one core. Removed tokens aren't wiped: no call returns them, but they may stay in the spare slots. So use tokens, and not card numbers.
+
+The list lives in RAM. Saving it, and surviving a power cut, are up to you. A block move's stores may overlap, so the storage isn't suited to flash. `from_storage` only checks a saved list's count and order. It can't tell that tokens are missing or damaged, so save a checksum with them.
 
 A program that says `must not panic` can't be released if it calls `apply`, because Stet doesn't carry the proofs of some guards over from an added package. Write `must only panic explicitly` instead, and put `claim never panics` on your functions that call the package.
 
