@@ -82,18 +82,19 @@ These hold for every list that the package can make, and every batch.
 - A slot gets one write, by a block move or an addition, if it needs a different token. Otherwise it gets none. So each survivor moves at most once, and no move lands on a token that's already in its final place.
 - A batch that has been accepted is accepted again, and then writes nothing and reports no changes.
 - The summary's three counts are right.
+- In the fit check, the merge and each run that shifts right, every search after the first starts at most 8 slots behind the place that the last one found. With 32 slots or more ahead of it, it goes on from there in strides. That those double is only tested.
 - `from_storage` refuses a count exactly when it's negative or more than the storage's size, and gives both numbers. With any other count, it accepts exactly the lists that are sorted with no repeats, and keeps their tokens. Otherwise it names the first token that's out of order.
 - `apply` never loops forever, and nothing in the package panics, whatever storage, count, batch or card it's given.
 
 The compiler also checks that `apply` and `is_blocked` never allocate.
 
-The claims are on `Blocklist` in blocklist.stet, apart from those on a repeated batch and on a whole run without a panic, which are in proved.stet. They use the terms in update.stet, order.stet and batch.stet. plan.stet has the reasoning for the merge.
+The claims are on `Blocklist` in blocklist.stet, apart from those on a repeated batch and on a whole run without a panic, which are in proved.stet, and those on searches, in merge.stet and search.stet. They use the terms in update.stet, order.stet and batch.stet. plan.stet has the reasoning for the merge.
 
 ## Where the proofs stop
 - They're about the source. They trust the compiler and Stet's libraries, including the vector store, and suppose that memory doesn't run out.
 - A write isn't one store by the processor. A block move's stores can overlap, and without AVX-512 they've been seen to put the same token in a slot four times. Writes to the directory aren't counted.
 - A write is proved to change no other slot, but not that it never stores a token back where it already is. A test would only notice that if it went over much of the list.
-- They say nothing about speed, or about a power cut in the middle of a batch.
+- They say nothing about how long a call takes, or about a power cut in the middle of a batch.
 
 Some checks that are proved never to fail are still in the built code.
 

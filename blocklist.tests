@@ -124,6 +124,16 @@ test "a batch that moves one token does little work, however long the list is" {
   expect moved == 20_000
 }
 
+test "a full list of a million takes 200,000 changes that each move at most one token" {
+  var list = Blocklist.from_storage(tens(1_000_000), 1_000_000), batch = List<Change>()
+  for k in 0..100_000 {
+    batch.extend([:remove(Token(100 * k)), :add(Token(100 * k + 15))])
+  }
+
+  expect list.apply(batch) == Summary { added: 100_000, removed: 100_000, moved: 100_000 }
+  expect list.tokens() == model.updated(tens(1_000_000), batch)
+}
+
 test "a short list agrees with the plain version, night after night" (seed: u64) {
   check_nights(seed, limit: 40, max_spare: 5)
 }

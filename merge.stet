@@ -17,7 +17,7 @@ import ./plan {
   Plan, Snapshot, count_insertion, count_stretch, growth_is_limited, plan_ends, plan_for, plan_step,
   search_is_safe,
 }
-import ./search { locate_backward, locate_forward }
+import ./search { goes_on_down, goes_on_up, locate_backward, locate_forward }
 import ./update { count_added, count_unmoved, updated }
 
 // Every write of a merge goes through this, so that tests can watch each one and proofs can count
@@ -56,6 +56,7 @@ internal simd fn size_over_limit(
   proved require is_rising(tokens), is_well_formed(batch), additions == count_additions(batch)
   spec needed = updated(tokens, batch).size
   claim if needed > limit { result is some(size) and size == needed } else { result is none }
+  claim before locate_forward(_, from, _) { goes_on_up(from) }
   claim never panics
 
   spec plan = plan_for(tokens, batch)
@@ -70,6 +71,7 @@ internal simd fn size_over_limit(
   for index in 0..batch.size {
     invariant if index < batch.size { change == batch[index] }
     invariant 0 <= searched <= plan.source(index) and size > limit
+    invariant goes_on_up(searched)
     invariant size
       == tokens.size + plan.target(index) - plan.source(index) + count_additions(batch[index..])
 
@@ -98,6 +100,7 @@ internal simd fn merge<S: Storage>(edit storage: S, size: Size, batch: [Change])
   proved require updated(storage.contents()[..size], batch).size <= storage.contents().size
   claim plan.has_filled(storage.snapshot(), (old storage).snapshot(), 0, plan.after.size)
   claim result.describes(plan.before, plan.after)
+  claim before locate_forward(_, from, _) { goes_on_up(from) }
   claim never panics
 
   proof plan_ends(plan)
@@ -113,6 +116,7 @@ internal simd fn merge<S: Storage>(edit storage: S, size: Size, batch: [Change])
   for index in 0..batch.size {
     invariant if index < batch.size { change == batch[index] }
     invariant 0 <= searched <= plan.source(index)
+    invariant goes_on_up(searched)
     invariant target - source == plan.target(index) - plan.source(index)
     invariant plan.has_stretch(source, target, plan.source(index) - source)
     invariant if target > source {
@@ -206,6 +210,7 @@ simd fn shift_right<S: Storage>(
     plan.target(first),
     target_end,
   )
+  claim before locate_backward(_, from, _) { goes_on_down(from) }
   claim never panics
 
   // The current stretch ends at `source`, and should end at `target`.
@@ -214,6 +219,7 @@ simd fn shift_right<S: Storage>(
   for index in reverse 0..run.size {
     invariant if index > 0 { change == run[index - 1] }
     invariant plan.source(first + index) <= searched <= end and source <= end
+    invariant goes_on_down(searched)
     invariant target - source == plan.target(first + index) - plan.source(first + index)
     invariant plan.has_stretch(
       plan.source(first + index),

@@ -37,10 +37,25 @@ pub spec fn can_locate(tokens: [Token], change: Change) -> Bool {
       or place(tokens, change.last() + 1) <= place(tokens, change.first()) + 1)
 }
 
+// A search from here would start at most a line behind the place that the last one found.
+// Starting farther back would give the same answers, but slowly, so no other claim would notice.
+pub spec fn goes_on_up(from: Int) -> Bool {
+  locate_forward never called
+    or (last locate_forward returned found and from >= found.start - line_size)
+}
+
+// The same, for a search that goes down.
+pub spec fn goes_on_down(from: Int) -> Bool {
+  locate_backward never called
+    or (last locate_backward returned found and from <= found.start + line_size)
+}
+
 // Locates a change that lies at or after `from`. Tokens before `from` aren't read.
 internal inline fn locate_forward(tokens: [Token], from: Size, change: Change) -> Splice {
   proved require can_locate(tokens, change), from <= place(tokens, change.first())
   claim result.is_for(tokens, change), 0 <= result.resume <= result.start
+  claim result.resume >= result.start - line_size
+  claim tokens.size - from < row_size or gallop_forward(tokens, from) called
   claim never panics
 
   token = change.first()
@@ -59,6 +74,8 @@ internal inline fn locate_forward(tokens: [Token], from: Size, change: Change) -
 internal inline fn locate_backward(tokens: [Token], from: Size, change: Change) -> Splice {
   proved require can_locate(tokens, change), place(tokens, change.first()) <= from <= tokens.size
   claim result.is_for(tokens, change), result.start <= result.resume <= tokens.size
+  claim result.resume <= result.start + line_size
+  claim from < row_size or gallop_backward(tokens, from) called
   claim never panics
 
   token = change.first()

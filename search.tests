@@ -45,18 +45,18 @@ test "every place is found in lists of every length up to 240" {
   }
 }
 
-test "a search costs what its distance does, however long the list is" {
+test "a search costs what its distance does, however far into a long list it starts" {
   tokens = List.filled_by(1 << 16, i => u64(i))
-  distance = each(0, 1, 7, 100, 5000)
+  (behind, distance) = (each(0, 40_000), each(0, 1, 7, 100, 5000))
   var forward = 0, backward = 0
-  _ = gallop_forward(tokens, 0, token => {
+  _ = gallop_forward(tokens, behind, token => {
     forward += 1
-    token < u64(distance)
+    token < u64(behind + distance)
   })
 
-  _ = gallop_backward(tokens, tokens.size, token => {
+  _ = gallop_backward(tokens, tokens.size - behind, token => {
     backward += 1
-    token < u64(tokens.size - distance)
+    token < u64(tokens.size - behind - distance)
   })
 
   expect max(forward, backward) <= 2 * u64(distance).bit_width() + 2
