@@ -101,6 +101,7 @@ Some checks that are proved never to fail are still in the built code.
 ## What's only tested
 - **The built code.** test/full_size.stet compares it with a plain merge, on ten million tokens, on thousands of random lists, and on block moves of every short length and distance. test/vector_code.sh runs that on two optimized builds: the widest version that the machine has, and the one without AVX-512. Nothing runs the versions for arm64, or for an x86-64 processor without AVX2, unless the tests are run on one.
 - **That it does little work.** Tests check that a search's probes grow with the log of its distance, that changes which do nothing don't split a block, that a small batch doesn't go over the rest of a long list, and that a lookup's first guess is close on random tokens.
+- **That a check uses the directory.** Tests spoil every token outside a card's page and the two beside it, and the answers stay right. They wouldn't notice a read whose result isn't used.
 - **That making or restoring a list takes no second copy of it.**
 - **The wording of the refusals.**
 

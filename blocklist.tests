@@ -1,6 +1,7 @@
 import random
 import tasks
 import ./model
+import ./slots { directory_stride, spoil_outside }
 
 test "a new list blocks nothing, not even the token that fills its spare slots" {
   list = Blocklist.new(each(0, 1, 300))
@@ -132,6 +133,31 @@ test "a full list of a million takes 200,000 changes that each move at most one 
 
   expect list.apply(batch) == Summary { added: 100_000, removed: 100_000, moved: 100_000 }
   expect list.tokens() == model.updated(tens(1_000_000), batch)
+}
+
+test "a check needs only the directory, and the tokens in or beside the card's page" {
+  var list = Blocklist.from_storage(tens(1_000_000), 1_000_000)
+  expect list.is_blocked(5_000_000) and not list.is_blocked(5_000_001)
+  check_page_alone(edit list, each(0, 123_456, 500_000, 999_999))
+}
+
+// Here the guesses miss, both of the page and of the place in it.
+test "so does a check on tokens that are bunched up" {
+  tokens = List.filled_by(100_000, n => Token(1000 * (n / 100).pow(2) + 10 * (n % 100)))
+  var list = Blocklist.from_storage(tokens, 100_000)
+  check_page_alone(edit list, each(0, 12_345, 50_000, 99_999))
+}
+
+// Spoils all of a list but the page that has this slot, and the pages beside it. Then checks each
+// token of that page, and the card above it, which mustn't be listed.
+fn check_page_alone(edit list: Blocklist, slot: Size) {
+  start = slot - slot % directory_stride
+  page = copy list.tokens()[start..min(start + directory_stride, list.size)]
+  (low, high) = (max(start - directory_stride, 0), min(start + 2 * directory_stride, list.size))
+  spoil_outside(edit list.slots, low, high)
+  for token in page {
+    expect list.is_blocked(token) and not list.is_blocked(token + 1)
+  }
 }
 
 test "a short list agrees with the plain version, night after night" (seed: u64) {

@@ -1,5 +1,12 @@
 fn evens(count: Size) -> Slots { Slots.new(List.filled_by(count, i => u64(2 * i + 2))) }
 
+// Fills the slots outside start..end with tokens that would send a search the wrong way, and leaves
+// the directory as it was.
+pub fn spoil_outside(edit slots: Slots, start: Size, end: Size) {
+  slots.tokens[..start].fill(u64.max_value())
+  slots.tokens[end..].fill(0)
+}
+
 test "writing a slot refreshes its directory entry" {
   var slots = evens(600)
   slots.put(255, 1, 1)
