@@ -93,13 +93,14 @@ The claims are on `Blocklist` in blocklist.stet, apart from those on a repeated 
 ## Where the proofs stop
 - They're about the source. They trust the compiler and Stet's libraries, including the vector store, and suppose that memory doesn't run out.
 - A write isn't one store by the processor. A block move's stores can overlap, and without AVX-512 they've been seen to put the same token in a slot four times. Writes to the directory aren't counted.
-- A write is proved to change no other slot, but not that it never stores a token back where it already is. A test would only notice that if it went over much of the list.
+- A write is proved to change no other slot, but not that it never stores a token back where it already is. That's only tested.
 - They say nothing about how long a call takes, or about a power cut in the middle of a batch.
 
 Some checks that are proved never to fail are still in the built code.
 
 ## What's only tested
 - **The built code.** test/full_size.stet compares it with a plain merge, on ten million tokens, on thousands of random lists, and on block moves of every short length and distance. test/vector_code.sh runs that on two optimized builds: the widest version that the machine has, and the one without AVX-512. Nothing runs the versions for arm64, or for an x86-64 processor without AVX2, unless the tests are run on one.
+- **That a token in its final place isn't stored back there.** test/stores.sh traces every store with valgrind, for about 90 batches on short lists, and checks that just the slots that need a different token get one. It traces a development build, so it doesn't see what the optimizer or the vector instructions do. It's skipped on a machine without valgrind.
 - **That it does little work.** Tests check that a search's probes grow with the log of its distance, that changes which do nothing don't split a block, that a small batch doesn't go over the rest of a long list, and that a lookup's first guess is close on random tokens.
 - **That a check uses the directory.** Tests spoil every token outside a card's page and the two beside it, and the answers stay right. They wouldn't notice a read whose result isn't used.
 - **That making or restoring a list takes no second copy of it.**

@@ -81,6 +81,13 @@ test "a batch adds, removes and reports what it did" {
   expect summary == Summary { added: 2, removed: 2, moved: 3 }
 }
 
+// test/stores.sh checks that nothing is stored in the first slot.
+test "a removal moves just the tokens above it" {
+  var list = Blocklist.from_storage([10, 20, 30, 40], 4)
+  expect list.apply([:remove(20)]) == Summary { removed: 1, moved: 2 }
+  expect list.tokens() == [10, 30, 40]
+}
+
 test "a full list takes additions that later removals make room for" {
   var list = Blocklist.from_storage([10, 20, 30], 3)
   _ = list.apply([:add(1), :add(2), :add(10), :remove_range(20, 30)])
