@@ -71,7 +71,6 @@ internal simd fn size_over_limit(
   for index in 0..batch.size {
     invariant if index < batch.size { change == batch[index] }
     invariant 0 <= searched <= plan.source(index) and size > limit
-    invariant goes_on_up(searched)
     invariant size
       == tokens.size + plan.target(index) - plan.source(index) + count_additions(batch[index..])
 
@@ -219,14 +218,12 @@ simd fn shift_right<S: Storage>(
   for index in reverse 0..run.size {
     invariant if index > 0 { change == run[index - 1] }
     invariant plan.source(first + index) <= searched <= end and source <= end
-    invariant goes_on_down(searched)
     invariant target - source == plan.target(first + index) - plan.source(first + index)
     invariant plan.has_stretch(
       plan.source(first + index),
       plan.target(first + index),
       source - plan.source(first + index),
     )
-    invariant if index == 0 { target == plan.target(first) }
     invariant plan.has_filled(storage.snapshot(), (old storage).snapshot(), target, target_end)
 
     proof plan_step(plan, first + index)
