@@ -16,5 +16,4 @@ stet build tracing/batches.stet --dev -o "$folder/batches"
 stet build tracing/check.stet --dev -o "$folder/check"
 
 # The lines that begin with I are for instructions, and are most of the trace.
-valgrind --tool=lackey --trace-mem=yes --log-fd=1 "$folder/batches" | grep -v '^I' >"$folder/trace"
-"$folder/check" "$folder/trace"
+valgrind --tool=lackey --trace-mem=yes --log-fd=1 "$folder/batches" | grep -v '^I' | "$folder/check"

@@ -39,10 +39,9 @@ fn compare(name: Str, stored: Set<Int>, expected: Set<Int>) {
 }
 
 fn main() {
-  [path] = Env.args() else panic("give the trace's file")
   var loads = Map<Int, Int>(), base = 0, capacity = 0
   var name = "", stored = Set<Int>(), expected = Set<Int>()
-  for line in io.read_text("{path}").split('\n') {
+  for line in io.read_stdin().utf8_lossy().split('\n') {
     (kind, after) = line.trim_start().cut(' ')
     rest = after else ""
     match kind {
