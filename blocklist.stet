@@ -6,6 +6,7 @@ pub module
 must not panic
 
 import ./batch { adds, is_first_problem, is_well_formed, removes, validate }
+import ./checksum { exact_sum, sum_scrambles, wrapped }
 import ./lookup { Ruler, is_listed }
 import ./merge { merge, size_over_limit }
 import ./order { is_rising }
@@ -23,10 +24,14 @@ pub type Malformed = batch.Malformed
 // How many tokens a batch `added` and `removed`, and how many survivors it `moved`.
 pub type Summary = merge.Summary
 
-// The first `size` slots hold the list, and the rest are spare.
-pub type Blocklist { slots: Slots, ruler: Ruler, pub readonly size: Size }
+// The `count` of some tokens, and the `sum` of their scrambles.
+pub type Checksum = checksum.Checksum
+
+// The first `size` slots hold the list, and the rest are spare. `sum` is that of its scrambles.
+pub type Blocklist { slots: Slots, ruler: Ruler, pub readonly size: Size, sum: u64 }
   where size <= slots.tokens.size
   claim is_rising(@slots.tokens[..@size])
+  claim @sum == wrapped(exact_sum(@slots.tokens[..@size]))
   // A stale ruler would give the right answers, but slowly, so no other claim would notice it.
   claim @ruler == Ruler.new(@slots.keys(@size))
 
@@ -59,7 +64,12 @@ pub WouldNotFit is Shown {
 pub fn Blocklist.new(capacity: Size) -> Blocklist {
   claim result.size == 0 and result.capacity() == capacity
 
-  Blocklist { slots: Slots.new(List.filled(capacity, Token(0))), ruler: Ruler.flat(), size: 0 }
+  Blocklist {
+    slots: Slots.new(List.filled(capacity, Token(0))),
+    ruler: Ruler.flat(),
+    size: 0,
+    sum: 0,
+  }
 }
 
 // Takes over storage whose first `size` slots hold a list, such as one that was saved. The other
@@ -88,15 +98,23 @@ pub fn Blocklist.from_storage(take storage: List<Token>, size: Int) -> Blocklist
     if storage[index - 1] >= storage[index] { fail Unsorted { index } }
   }
 
+  sum = sum_scrambles(storage[..size])
   slots = Slots.new(storage)
   ruler = Ruler.new(slots.keys(size))
-  Blocklist { slots, ruler, size }
+  Blocklist { slots, ruler, size, sum }
 }
 
 pub fn Blocklist.capacity(self) -> Size { @slots.tokens.size }
 
 // The blocked tokens in rising order, without a copy.
 pub fn Blocklist.tokens(self) -> [Token] { @slots.tokens[..@size] }
+
+// The checksum of the listed tokens. This doesn't go over them.
+pub fn Blocklist.checksum(self) -> Checksum {
+  claim result.is_of(@tokens())
+
+  Checksum { count: @size, sum: @sum }
+}
 
 // How many times each slot has been written, by a block move or with an added token.
 pub spec fn Blocklist.writes(self) -> [Int] { @slots.snapshot().writes }
@@ -156,7 +174,7 @@ pub fn Blocklist.apply(edit self, changes: [Change]) -> Summary fails Malformed 
     fail WouldNotFit { needed, capacity: @capacity() }
   }
 
-  summary = merge(edit @slots, @size, changes)
+  summary = merge(edit @slots, @size, edit @sum, changes)
   @size += summary.added - summary.removed
   @ruler = Ruler.new(@slots.keys(@size))
   summary

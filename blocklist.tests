@@ -74,6 +74,25 @@ test "making or restoring a list needs no room for a second copy" {
 
 fn tens(count: Size) -> List<Token> { List.filled_by(count, n => Token(10 * n)) }
 
+test "a list's checksum is that of its tokens, and not of its spare slots" {
+  expect Blocklist.new(4).checksum() == Checksum { count: 0, sum: 0 }
+  cases: List<(List<Token>, Checksum)> = [
+    ([0], Checksum { count: 1, sum: 16294208416658607535 }),
+    ([18446744073709551615], Checksum { count: 1, sum: 16490336266968443936 }),
+    ([7046029254386353131], Checksum { count: 1, sum: 0 }),
+    ([10, 20, 30], Checksum { count: 3, sum: 16688022215603568420 }),
+    ([10, 30], Checksum { count: 2, sum: 12787243512127700376 }),
+  ]
+
+  (tokens, expected) = each(cases)
+  expect model.checksum_of(tokens) == expected
+  expect Blocklist.from_storage(tokens + [Token(5)], tokens.size).checksum() == expected
+
+  var list = Blocklist.new(4)
+  _ = list.apply(tokens.map(token => Change.add(token)))
+  expect list.checksum() == expected
+}
+
 test "a batch adds, removes and reports what it did" {
   var list = Blocklist.from_storage([10, 20, 30, 40, 50, 0], 5)
   summary = list.apply([:add(5), :add(10), :remove_range(20, 35), :remove(45), :add(60)])
@@ -197,6 +216,7 @@ fn check_nights(seed: u64, limit: Size, max_spare: Size) {
     }
 
     expect list.tokens() == expected and list.capacity() == capacity
+    expect list.checksum() == model.checksum_of(expected)
     expect List.filled_by(limit, n => Token(n)).filter(token => list.is_blocked(token)) == expected
   }
 }

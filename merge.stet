@@ -12,12 +12,13 @@
 // shift or the list ends. That run of stretches is then moved from its top down.
 
 import ./batch { Change, Token, change_after, change_before, count_additions, is_well_formed }
+import ./checksum { exact_sum, scramble, sum_scrambles, wrapped }
 import ./order { is_rising }
 import ./plan {
   Plan, Snapshot, count_insertion, count_stretch, growth_is_limited, plan_ends, plan_for, plan_step,
   search_is_safe,
 }
-import ./search { goes_on_down, goes_on_up, locate_backward, locate_forward }
+import ./search { Splice, goes_on_down, goes_on_up, locate_backward, locate_forward }
 import ./update { count_added, count_unmoved, updated }
 
 // Every write of a merge goes through this, so that tests can watch each one and proofs can count
@@ -91,14 +92,29 @@ internal simd fn size_over_limit(
   size
 }
 
-// The batch has to be well formed, and the merged list has to fit in the storage.
-internal simd fn merge<S: Storage>(edit storage: S, size: Size, batch: [Change]) -> Summary {
+// What a splice adds to the sum of a list's scrambles, modulo 2^64. It reads the tokens that a
+// range removes, and doesn't branch on whether any other change adds or removes.
+inline fn sum_gained(tokens: [Token], change: Change, splice: Splice) -> u64 {
+  if change is :remove_range(_, _) { return 0 -% sum_scrambles(tokens[splice.start..splice.end]) }
+  scramble(change.first()) *% u64.wrap(splice.growth())
+}
+
+// The batch has to be well formed, and the merged list has to fit in the storage. `sum` is that of
+// the list's scrambles, and is kept up to date.
+internal simd fn merge<S: Storage>(
+  edit storage: S,
+  size: Size,
+  edit sum: u64,
+  batch: [Change],
+) -> Summary {
   require size <= storage.contents().size
   spec plan = plan_for((old storage).contents()[..size], batch)
   proved require is_rising(storage.contents()[..size]), is_well_formed(batch)
   proved require updated(storage.contents()[..size], batch).size <= storage.contents().size
+  proved require sum == wrapped(exact_sum(storage.contents()[..size]))
   claim plan.has_filled(storage.snapshot(), (old storage).snapshot(), 0, plan.after.size)
   claim result.describes(plan.before, plan.after)
+  claim sum == wrapped(exact_sum(plan.after))
   claim before locate_forward(_, from, _) { goes_on_up(from) }
   claim never panics
 
@@ -138,6 +154,9 @@ internal simd fn merge<S: Storage>(edit storage: S, size: Size, batch: [Change])
     splice = locate_forward(storage.contents()[..size], searched, change)
     searched = splice.resume
     if not splice.does_nothing() {
+      // This comes first, since a move may land on the tokens that are removed.
+      sum +%= sum_gained(storage.contents()[..size], change, splice)
+
       length = splice.start - source
       if target < source {
         storage.move_block(source, target, length)

@@ -37,8 +37,11 @@ fn checked_merge(before: [Token], batch: [Change]) -> List<Write> {
 
   var storage = Recorder { slots: copy before }
   storage.slots.grow_to(after.size, 0)
-  summary = merge(edit storage, before.size, batch)
+  var sum = model.checksum_of(before).sum
+  summary = merge(edit storage, before.size, edit sum, batch)
   expect storage.slots[..after.size] == after
+  checksum = model.checksum_of(after)
+  expect sum == checksum.sum
 
   var times_written = List.filled(storage.slots.size, 0), moved = 0
   for write in storage.writes {
@@ -67,8 +70,8 @@ fn checked_merge(before: [Token], batch: [Change]) -> List<Write> {
 
   // The same batch again writes nothing.
   writes = storage.writes.take()
-  expect merge(edit storage, after.size, batch) == Summary {}
-  expect storage.writes.is_empty()
+  expect merge(edit storage, after.size, edit sum, batch) == Summary {}
+  expect storage.writes.is_empty() and sum == checksum.sum
   writes
 }
 

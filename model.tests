@@ -2,6 +2,7 @@
 
 import random
 import ./batch { Change, Token }
+import ./checksum { Checksum }
 
 // Applies the changes one at a time, to a copy.
 pub fn updated(tokens: [Token], batch: [Change]) -> List<Token> {
@@ -15,6 +16,19 @@ pub fn updated(tokens: [Token], batch: [Change]) -> List<Token> {
   }
 
   blocked.keys().sorted()
+}
+
+// Goes over all of the tokens, and scrambles each by the issuer's recipe.
+pub fn checksum_of(tokens: [Token]) -> Checksum {
+  var sum = u64(0)
+  for t in tokens {
+    first = t +% 0x9E3779B97F4A7C15
+    second = (first ^ (first >> 30)) *% 0xBF58476D1CE4E5B9
+    third = (second ^ (second >> 27)) *% 0x94D049BB133111EB
+    sum +%= third ^ (third >> 31)
+  }
+
+  Checksum { count: tokens.size, sum }
 }
 
 // About `percent` in 100 of the tokens below `limit`.

@@ -18,6 +18,9 @@ pub data Splice { start: Size, end: Size, inserted: Size, resume: Size }
 // Adding a token that's listed does nothing, and nor does removing one that isn't.
 pub inline fn Splice.does_nothing(self) -> Bool { @end + @inserted == @start }
 
+// How many more tokens the list has afterward, which is negative for a removal.
+pub inline fn Splice.growth(self) -> Int { @inserted - (@end - @start) }
+
 // The splice removes just the listed tokens that the change names, or inserts its token if that's
 // to be added and isn't listed.
 pub spec fn Splice.is_for(self, tokens: [Token], change: Change) -> Bool {
