@@ -60,6 +60,13 @@ pub WouldNotFit is Shown {
   }
 }
 
+// A range that was asked about has its `first` above its `last`.
+pub data ReversedRange { first: Token, last: Token }
+
+pub ReversedRange is Shown {
+  fn text(self) -> Text { "the range from {@first} to {@last} ends before it starts" }
+}
+
 // Makes an empty list. All the memory that it will ever use is allocated here.
 pub fn Blocklist.new(capacity: Size) -> Blocklist {
   claim result.size == 0 and result.capacity() == capacity
@@ -114,6 +121,28 @@ pub fn Blocklist.checksum(self) -> Checksum {
   claim result.is_of(@tokens())
 
   Checksum { count: @size, sum: @sum }
+}
+
+// The checksum of just the listed tokens from `first` to `last`, which includes both ends. It finds
+// them by binary search, and then reads only those.
+pub fn Blocklist.range_checksum(self, first: Token, last: Token) -> Checksum fails ReversedRange {
+  claim fails == (first > last)
+  claim if fails problem { problem == ReversedRange { first, last } }
+  claim if succeeds {
+    result.is_of(@tokens().filter(token => first <= token <= last))
+  }
+
+  claim before sum_scrambles(summed) {
+    every token in summed { first <= token <= last }
+  }
+
+  claim never panics
+  claim never allocates
+
+  if first > last { fail ReversedRange { first, last } }
+  start = @tokens().partition_point(token => token < first)
+  end = @tokens().partition_point(token => token <= last)
+  Checksum { count: end - start, sum: sum_scrambles(@tokens()[start..end]) }
 }
 
 // How many times each slot has been written, by a block move or with an added token.

@@ -93,6 +93,52 @@ test "a list's checksum is that of its tokens, and not of its spare slots" {
   expect list.checksum() == expected
 }
 
+test "a range's checksum covers the listed tokens in it, and includes both ends" {
+  list = Blocklist.from_storage([10, 30, 40], 2)
+  expect list.range_checksum(10, 30) == Checksum { count: 2, sum: 12787243512127700376 }
+  expect list.range_checksum(11, 29) == Checksum { count: 0, sum: 0 }
+  expect list.range_checksum(30, 30) == model.checksum_of([30])
+  expect list.range_checksum(0, u64.max_value()) == list.checksum()
+}
+
+test "a reversed range has no checksum" {
+  list = Blocklist.from_storage([10, 30], each(0, 2))
+  expect list.range_checksum(30, 10) fails ReversedRange { first: 30, last: 10 }
+  expect "{ReversedRange { first: 30, last: 10 }}"
+    == "the range from 30 to 10 ends before it starts"
+}
+
+test "every range agrees with the plain version, up to the lowest and highest tokens" {
+  highest = u64.max_value()
+  ends: List<Token> = [0, 1, 2, 1 << 63, highest - 1, highest]
+  members = each(0..64)
+  tokens = ends.filter(token => ends.find(token) is some(n) and (members >> n) & 1 == 1)
+  list = Blocklist.from_storage(tokens, tokens.size)
+  for at, first in ends {
+    for last in ends[at..] {
+      inside = tokens.filter(token => first <= token <= last)
+      expect list.range_checksum(first, last) == model.checksum_of(inside)
+    }
+  }
+}
+
+// Going over the list each time would take far longer than this allows.
+test "reading a checksum does little work, however long the list is" {
+  size = 1_000_000
+  first = Token(10 * each(0, size / 2, size - 3))
+  counted = tasks.isolated(tasks.Limits { cpu: :total(5s) }, () => {
+    list = Blocklist.from_storage(tens(size), size)
+    var total = 0
+    for _ in 0..100_000 {
+      total += list.checksum().count + list.range_checksum(first, first + 20).count
+    }
+
+    total
+  })
+
+  expect counted == 100_000 * (size + 3)
+}
+
 test "a batch adds, removes and reports what it did" {
   var list = Blocklist.from_storage([10, 20, 30, 40, 50, 0], 5)
   summary = list.apply([:add(5), :add(10), :remove_range(20, 35), :remove(45), :add(60)])
