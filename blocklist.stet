@@ -27,9 +27,17 @@ pub type Summary = merge.Summary
 // The `count` of some tokens, and the `sum` of their scrambles.
 pub type Checksum = checksum.Checksum
 
+// The issuer's number for a version of its list.
+pub type Edition = u64
+
 // The first `size` slots hold the list, and the rest are spare. `sum` is that of its scrambles.
-pub type Blocklist { slots: Slots, ruler: Ruler, pub readonly size: Size, sum: u64 }
-  where size <= slots.tokens.size
+pub type Blocklist {
+  slots: Slots,
+  ruler: Ruler,
+  pub readonly size: Size,
+  sum: u64,
+  pub readonly edition: Edition,
+} where size <= slots.tokens.size
   claim is_rising(@slots.tokens[..@size])
   claim @sum == wrapped(exact_sum(@slots.tokens[..@size]))
   // A stale ruler would give the right answers, but slowly, so no other claim would notice it.
@@ -51,6 +59,15 @@ pub Unsorted is Shown {
   fn text(self) -> Text { "the token at index {@index} isn't above the one before it" }
 }
 
+// The saved tokens have this checksum, and not the one that was saved with them.
+pub data Damaged { checksum: Checksum }
+
+pub Damaged is Shown {
+  fn text(self) -> Text {
+    "the saved tokens are damaged, as their checksum of {@checksum} isn't the one that was saved"
+  }
+}
+
 // After the batch, the list would have had `needed` tokens.
 pub data WouldNotFit { needed: Size, capacity: Size }
 
@@ -69,18 +86,20 @@ pub ReversedRange is Shown {
 
 // Makes an empty list. All the memory that it will ever use is allocated here.
 pub fn Blocklist.new(capacity: Size) -> Blocklist {
-  claim result.size == 0 and result.capacity() == capacity
+  claim result.size == 0 and result.capacity() == capacity and result.edition == 0
 
   Blocklist {
     slots: Slots.new(List.filled(capacity, Token(0))),
     ruler: Ruler.flat(),
     size: 0,
     sum: 0,
+    edition: 0,
   }
 }
 
 // Takes over storage whose first `size` slots hold a list, such as one that was saved. The other
-// slots become its room to grow. `size` may come from a damaged file, so it can be any Int.
+// slots become its room to grow. `size` may come from a damaged file, so it can be any Int. The
+// list is at edition 0.
 pub fn Blocklist.from_storage(take storage: List<Token>, size: Int) -> Blocklist
     fails BadCount | Unsorted {
   spec fits = 0 <= size <= (old storage).size
@@ -97,7 +116,9 @@ pub fn Blocklist.from_storage(take storage: List<Token>, size: Int) -> Blocklist
   }
 
   claim if succeeds {
-    result.tokens() == (old storage)[..size] and result.capacity() == (old storage).size
+    result.tokens() == (old storage)[..size]
+      and result.capacity() == (old storage).size
+      and result.edition == 0
   }
 
   if size < 0 or size > storage.size { fail BadCount { count: size, storage_size: storage.size } }
@@ -108,7 +129,38 @@ pub fn Blocklist.from_storage(take storage: List<Token>, size: Int) -> Blocklist
   sum = sum_scrambles(storage[..size])
   slots = Slots.new(storage)
   ruler = Ruler.new(slots.keys(size))
-  Blocklist { slots, ruler, size, sum }
+  Blocklist { slots, ruler, size, sum, edition: 0 }
+}
+
+// Does the same for a list that was saved with its edition and checksum. Once the count and order
+// have passed, the tokens have to have that checksum.
+pub fn Blocklist.restore(
+  take storage: List<Token>,
+  size: Int,
+  edition: Edition,
+  saved: Checksum,
+) -> Blocklist fails BadCount | Unsorted | Damaged {
+  spec slots = old storage
+  spec fits = 0 <= size <= slots.size
+  claim (fails BadCount) == not fits
+  claim (fails Unsorted) == (fits and not is_rising(slots[..size]))
+  claim succeeds == (fits and is_rising(slots[..size]) and saved.is_of(slots[..size]))
+  claim if fails BadCount { count, storage_size } { count == size and storage_size == slots.size }
+  claim if fails Unsorted { index } {
+    0 < index < size and is_rising(slots[..index]) and not is_rising(slots[..=index])
+  }
+
+  claim if fails Damaged { checksum: found } { fits and found.is_of(slots[..size]) }
+  claim if succeeds {
+    result.tokens() == slots[..size]
+      and result.capacity() == slots.size
+      and result.edition == edition
+  }
+
+  var list = Blocklist.from_storage(storage, size)
+  if list.checksum() != saved { fail Damaged { checksum: list.checksum() } }
+  list.edition = edition
+  list
 }
 
 pub fn Blocklist.capacity(self) -> Size { @slots.tokens.size }
@@ -175,7 +227,7 @@ pub fn Blocklist.apply(edit self, changes: [Change]) -> Summary fails Malformed 
 
   claim if succeeds { @tokens() == after and is_update(before, changes, @tokens()) }
   claim if succeeds { result.describes(before, @tokens()) }
-  claim @capacity() == (old self).capacity()
+  claim @capacity() == (old self).capacity() and @edition == old @edition
 
   // No card is unblocked by accident, none is blocked by accident, and no addition is lost.
   claim if succeeds {

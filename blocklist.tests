@@ -65,11 +65,62 @@ test "restoring gives exactly the saved list, or refuses" (storage: List<Token>,
   }
 }
 
+const of_10_20_30 = Checksum { count: 3, sum: 16688022215603568420 }
+const of_10_30 = Checksum { count: 2, sum: 12787243512127700376 }
+
+fn third_edition() -> Blocklist { Blocklist.restore([10, 20, 30, 0], 3, 3, of_10_20_30) }
+
+fn expect_third_edition(list: Blocklist) {
+  expect list.tokens() == [10, 20, 30] and list.edition == 3 and list.checksum() == of_10_20_30
+}
+
+test "a list starts at edition 0, unless it's restored with another" {
+  expect Blocklist.new(4).edition == 0
+  expect Blocklist.from_storage([10, 20, 30, 0], 3).edition == 0
+  expect_third_edition(third_edition())
+  expect third_edition().capacity() == 4 and third_edition().is_blocked(20)
+}
+
+test "saved tokens that don't have their checksum are refused as damaged" {
+  expect Blocklist.restore([10, 20, 30, 0], 2, 3, of_10_20_30) fails Damaged {
+    checksum: Checksum { count: 2, sum: 4515259187209351510 },
+  }
+
+  expect Blocklist.restore([10, 21, 30, 0], 3, 3, of_10_20_30) fails Damaged {
+    checksum: Checksum { count: 3, sum: 13276458659802669919 },
+  }
+
+  expect "{Damaged { checksum: Checksum { count: 2, sum: 7 } }}"
+    == "the saved tokens are damaged, as their checksum of (2, 7) isn't the one that was saved"
+}
+
+test "so are those whose checksum has the right sum, and any other count" {
+  saved = Checksum { ..of_10_20_30, count: each(2, 4, -1, Int.min_value(), Int.max_value()) }
+  expect Blocklist.restore([10, 20, 30, 0], 3, 3, saved) fails Damaged { checksum: of_10_20_30 }
+}
+
+test "the count and order are checked before the checksum" {
+  expect Blocklist.restore([10, 20, 30, 0], 4, 3, of_10_20_30) fails Unsorted { index: 3 }
+  count = each(5, -1)
+  expect Blocklist.restore([10, 20, 30, 0], count, 3, of_10_20_30) fails BadCount {
+    count,
+    storage_size: 4,
+  }
+}
+
+test "a plain batch leaves the edition alone" {
+  var list = third_edition()
+  _ = list.apply([:remove(20)])
+  expect list.edition == 3 and list.checksum() == of_10_30
+}
+
 test "making or restoring a list needs no room for a second copy" {
   size = 100_000
   limits = tasks.Limits { memory: 8 * size + 8 * size / 4 }
   expect tasks.isolated(limits, () => Blocklist.new(size).capacity()) == size
   expect tasks.isolated(limits, () => Blocklist.from_storage(tens(size), size).size) == size
+  saved = model.checksum_of(tens(size))
+  expect tasks.isolated(limits, () => Blocklist.restore(tens(size), size, 1, saved).size) == size
 }
 
 fn tens(count: Size) -> List<Token> { List.filled_by(count, n => Token(10 * n)) }
