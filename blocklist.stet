@@ -8,7 +8,7 @@ must not panic
 import ./batch { adds, is_first_problem, is_well_formed, removes, validate }
 import ./checksum { exact_sum, sum_scrambles, wrapped }
 import ./lookup { Ruler, is_listed }
-import ./merge { merge, size_over_limit }
+import ./merge { checksum_after, merge, size_over_limit }
 import ./order { is_rising }
 import ./slots { Slots }
 import ./update { is_update, needs_write, updated }
@@ -30,6 +30,10 @@ pub type Checksum = checksum.Checksum
 // The issuer's number for a version of its list.
 pub type Edition = u64
 
+// The changes that take the issuer's list from one edition to a later one, and the checksum that it
+// has afterward. The changes are borrowed, and not copied.
+pub data NumberedBatch { from: Edition, to: Edition, changes: [Change], checksum: Checksum }
+
 // The first `size` slots hold the list, and the rest are spare. `sum` is that of its scrambles.
 pub type Blocklist {
   slots: Slots,
@@ -38,6 +42,7 @@ pub type Blocklist {
   sum: u64,
   pub readonly edition: Edition,
 } where size <= slots.tokens.size
+  claim every method { @edition >= old @edition }
   claim is_rising(@slots.tokens[..@size])
   claim @sum == wrapped(exact_sum(@slots.tokens[..@size]))
   // A stale ruler would give the right answers, but slowly, so no other claim would notice it.
@@ -74,6 +79,43 @@ pub data WouldNotFit { needed: Size, capacity: Size }
 pub WouldNotFit is Shown {
   fn text(self) -> Text {
     "the list would need {@needed} slots, and it has {@capacity}"
+  }
+}
+
+// A numbered batch's `to` isn't above its `from`.
+pub data BadEditions { from: Edition, to: Edition }
+
+pub BadEditions is Shown {
+  fn text(self) -> Text {
+    "the batch goes from edition {@from} to {@to}, which isn't a later one"
+  }
+}
+
+// The list is at this edition, which is past the one that the batch goes to.
+pub data Old { edition: Edition }
+
+pub Old is Shown {
+  fn text(self) -> Text {
+    "the batch is older than the list, which is at edition {@edition}"
+  }
+}
+
+// The list is at this edition, and the batch was made for another.
+pub data Gap { edition: Edition }
+
+pub Gap is Shown {
+  fn text(self) -> Text {
+    "the batch doesn't start from the list's edition, which is {@edition}"
+  }
+}
+
+// The list would be left with this checksum, which isn't the batch's. For a repeat, it's the one
+// that the list has now.
+pub data Mismatch { checksum: Checksum }
+
+pub Mismatch is Shown {
+  fn text(self) -> Text {
+    "the list would be left with the checksum {@checksum}, which isn't the issuer's"
   }
 }
 
@@ -254,6 +296,37 @@ pub fn Blocklist.apply(edit self, changes: [Change]) -> Summary fails Malformed 
   if size_over_limit(@tokens(), changes, additions, @capacity()) is some(needed) {
     fail WouldNotFit { needed, capacity: @capacity() }
   }
+
+  @merge_in(changes)
+}
+
+// Takes the list to the batch's edition, or changes nothing. A batch that goes to the edition that
+// the list is already at is a repeat, and only its checksum is compared.
+pub fn Blocklist.apply_numbered(edit self, batch: NumberedBatch) -> Summary
+    fails BadEditions | Malformed | Old | Gap | WouldNotFit | Mismatch {
+  if batch.to <= batch.from { fail BadEditions { from: batch.from, to: batch.to } }
+  _ = validate(batch.changes)
+  if batch.to < @edition { fail Old { edition: @edition } }
+  if batch.to == @edition {
+    if batch.checksum != @checksum() { fail Mismatch { checksum: @checksum() } }
+    return Summary {}
+  }
+
+  if batch.from != @edition { fail Gap { edition: @edition } }
+  foreseen = checksum_after(@tokens(), @sum, batch.changes)
+  if foreseen.count > @capacity() {
+    fail WouldNotFit { needed: foreseen.count, capacity: @capacity() }
+  }
+
+  if foreseen != batch.checksum { fail Mismatch { checksum: foreseen } }
+
+  @edition = batch.to
+  @merge_in(batch.changes)
+}
+
+// Applies changes that have passed their checks.
+fn Blocklist.merge_in(edit self, changes: [Change]) -> Summary {
+  proved require is_well_formed(changes), updated(@tokens(), changes).size <= @capacity()
 
   summary = merge(edit @slots, @size, edit @sum, changes)
   @size += summary.added - summary.removed

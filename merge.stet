@@ -12,7 +12,7 @@
 // shift or the list ends. That run of stretches is then moved from its top down.
 
 import ./batch { Change, Token, change_after, change_before, count_additions, is_well_formed }
-import ./checksum { exact_sum, scramble, sum_scrambles, wrapped }
+import ./checksum { Checksum, exact_sum, scramble, sum_scrambles, wrapped }
 import ./order { is_rising }
 import ./plan {
   Plan, Snapshot, count_insertion, count_stretch, growth_is_limited, plan_ends, plan_for, plan_step,
@@ -90,6 +90,27 @@ internal simd fn size_over_limit(
   }
 
   size
+}
+
+// The checksum that a list would have after a well-formed batch, given the `sum` that it has now.
+internal simd fn checksum_after(tokens: [Token], sum: u64, batch: [Change]) -> Checksum {
+  proved require is_rising(tokens), is_well_formed(batch), sum == wrapped(exact_sum(tokens))
+  claim result.is_of(updated(tokens, batch))
+  claim before locate_forward(_, from, _) { goes_on_up(from) }
+  claim never panics
+
+  var after = Checksum { count: tokens.size, sum }
+  if batch.is_empty() { return after }
+  var change = batch[0], searched = 0
+  for index in 0..batch.size {
+    splice = locate_forward(tokens, searched, change)
+    searched = splice.resume
+    after.count += splice.growth()
+    after.sum +%= sum_gained(tokens, change, splice)
+    change = change_after(batch, index)
+  }
+
+  after
 }
 
 // What a splice adds to the sum of a list's scrambles, modulo 2^64. It reads the tokens that a

@@ -38,10 +38,11 @@ fn checked_merge(before: [Token], batch: [Change]) -> List<Write> {
   var storage = Recorder { slots: copy before }
   storage.slots.grow_to(after.size, 0)
   var sum = model.checksum_of(before).sum
+  foreseen = checksum_after(before, sum, batch)
   summary = merge(edit storage, before.size, edit sum, batch)
   expect storage.slots[..after.size] == after
   checksum = model.checksum_of(after)
-  expect sum == checksum.sum
+  expect sum == checksum.sum and foreseen == checksum
 
   var times_written = List.filled(storage.slots.size, 0), moved = 0
   for write in storage.writes {
