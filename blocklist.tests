@@ -480,3 +480,91 @@ test "a small numbered batch does little work, however long the list is" {
 
   expect moved == 20_000
 }
+
+type Outcome = refused(Text) | repeat | applied
+
+// The ticket's eight rules, for a list that's kept the plain way.
+fn plain_outcome(
+  tokens: [Token],
+  edition: Edition,
+  capacity: Size,
+  batch: NumberedBatch,
+) -> Outcome {
+  if not (batch.to > batch.from) {
+    return :refused("{BadEditions { from: batch.from, to: batch.to }}")
+  }
+
+  _ = validate(batch.changes) catch problem { return :refused("{problem}") }
+  if batch.to < edition { return :refused("{Old { edition }}") }
+  if batch.to == edition {
+    now = model.checksum_of(tokens)
+    return if batch.checksum == now { :repeat } else { :refused("{Mismatch { checksum: now }}") }
+  }
+
+  if batch.from != edition { return :refused("{Gap { edition }}") }
+  after = model.updated(tokens, batch.changes)
+  if after.size > capacity {
+    return :refused("{WouldNotFit { needed: after.size, capacity }}")
+  }
+
+  then = model.checksum_of(after)
+  if batch.checksum == then { :applied } else { :refused("{Mismatch { checksum: then }}") }
+}
+
+// Sends a list a batch, and checks all that comes of it against the plain version.
+fn check_numbered(edit list: Blocklist, batch: NumberedBatch) {
+  var plain = copy list, edition = list.edition
+  match plain_outcome(list.tokens(), edition, list.capacity(), batch) {
+    :refused(why) => {
+      var said = ""
+      _ = list.apply_numbered(batch) catch refusal { said = "{refusal}" }
+      expect said == why and list.slots.tokens == plain.slots.tokens
+    }
+    :repeat =>
+      expect list.apply_numbered(batch) == Summary {} and list.slots.tokens == plain.slots.tokens
+    :applied => {
+      after = model.updated(list.tokens(), batch.changes)
+      expect list.apply_numbered(batch) == plain.apply(batch.changes)
+      expect list.tokens() == after and after.all(token => list.is_blocked(token))
+      edition = batch.to
+    }
+  }
+
+  expect list.edition == edition and list.checksum() == model.checksum_of(list.tokens())
+}
+
+test "the first rule that applies decides, for every mix of faults" {
+  editions: List<Edition> = [0, 2, 3, 4, 1 << 63, u64.max_value()]
+  batches: List<List<Change>> = [[], [:add(40)], [:add(40), :add(50)], [:add(50), :add(40)]]
+  (edition, changes) = (each(editions), each(batches))
+  for from in editions {
+    for to in editions {
+      for checksum in [
+        of_10_20_30,
+        of_10_30,
+        model.checksum_of(model.updated([10, 20, 30], changes)),
+      ] {
+        var list = Blocklist.restore([10, 20, 30, 0], 3, edition, of_10_20_30)
+        check_numbered(edit list, numbered(from, to, changes, checksum))
+      }
+    }
+  }
+}
+
+test "numbered batches agree with the plain version, though some lose a change on the way" (
+  seed: u64,
+) {
+  set_time_limit(120s)
+  var rng = random.new(seed)
+  (limit, percent) = (1 << rng.between(3, 9), rng.below(101))
+  tokens = model.random_tokens(edit rng, limit, percent)
+  var list = Blocklist.from_storage(tokens + List.filled(rng.below(limit), Token(0)), tokens.size)
+  for _ in 0..4 {
+    var changes = model.random_batch(edit rng, limit)
+    issuers = model.checksum_of(model.updated(list.tokens(), changes))
+    if changes.size > 0 and rng.below(3) == 0 { _ = changes.remove(rng.below(changes.size)) }
+    batch = numbered(list.edition, list.edition + Edition(rng.between(1, 3)), changes, issuers)
+    check_numbered(edit list, batch)
+    check_numbered(edit list, batch)
+  }
+}
