@@ -1,11 +1,13 @@
 // Runs nightly batches of several shapes on ten million tokens, and checks each outcome against a
-// plain merge into a second list. It prints how long both took. Then it does the same for many
-// short lists.
+// plain merge into a second list. It prints how long both took, and how long the batch takes when
+// it's numbered. Then it does the same for many short lists.
 //
 // As a script, this gets a development build, which keeps every guard and uses no vectors.
 // vector_code.sh runs it again on the real instructions.
 
-import blocklist { Blocklist, Change, Summary, Token, WouldNotFit }
+import blocklist {
+  Blocklist, Change, Checksum, Mismatch, NumberedBatch, Summary, Token, WouldNotFit,
+}
 import random
 
 const list_size = 10_000_000
@@ -62,6 +64,19 @@ fn plain_merge(tokens: [Token], batch: [Change], edit out: List<Token>) {
   out.extend(tokens[at..])
 }
 
+// What the issuer does, one token at a time.
+fn plain_checksum(tokens: [Token]) -> Checksum {
+  var sum = u64(0)
+  for token in tokens {
+    var z = token +% 0x9E3779B97F4A7C15
+    z = (z ^ (z >> 30)) *% 0xBF58476D1CE4E5B9
+    z = (z ^ (z >> 27)) *% 0x94D049BB133111EB
+    sum +%= z ^ (z >> 31)
+  }
+
+  Checksum { count: tokens.size, sum }
+}
+
 fn check(holds: Bool, what: Str) {
   if not holds { panic("wrong at full size: {what}") }
 }
@@ -81,7 +96,38 @@ fn run_night(name: Str, tokens: [Token], batch: [Change]) {
     check(list.is_blocked(expected[at]), "a lookup after {name}")
   }
 
-  Console.print("{name}: {end - middle} to move {summary.moved}, plain {middle - start}")
+  issuers = plain_checksum(expected)
+  check(list.checksum() == issuers, "the checksum after {name}")
+  check(list.range_checksum(0, u64.max_value()) == issuers, "the widest range after {name}")
+  night = NumberedBatch { from: 7, to: 8, changes: batch, checksum: issuers }
+  numbered = run_numbered(name, tokens, night, expected, summary)
+  Console.print(
+    "{name}: {end - middle} to move {summary.moved}, numbered {numbered}, plain {middle - start}"
+  )
+}
+
+// Sends a batch without its last change, and then whole. Returns how long the second took.
+fn run_numbered(
+  name: Str,
+  tokens: [Token],
+  batch: NumberedBatch,
+  expected: [Token],
+  summary: Summary,
+) -> Duration {
+  var list = Blocklist.restore(copy tokens, tokens.size, batch.from, plain_checksum(tokens))
+  cut_short = NumberedBatch { ..batch, changes: batch.changes[..batch.changes.size - 1] }
+  _ = list.apply_numbered(cut_short) catch refusal {
+    check(refusal is Mismatch(_) | WouldNotFit(_), "the refusal of {name}, cut short")
+  }
+
+  check(list.tokens() == tokens and list.edition == batch.from, "{name}, cut short")
+  start = Clock.monotonic()
+  reported = list.apply_numbered(batch)
+  elapsed = Clock.monotonic() - start
+
+  check(reported == summary and list.tokens() == expected, "{name}, numbered")
+  check(list.edition == batch.to and list.checksum() == batch.checksum, "the edition after {name}")
+  elapsed
 }
 
 fn run_lookups(edit rng: random.Rng, tokens: [Token]) {
@@ -140,6 +186,9 @@ fn run_short_list(edit rng: random.Rng) {
   raise_at_random(edit rng, edit expected)
   spare = List.filled(rng.below(1 << rng.below(10)), rng.next())
   var list = Blocklist.from_storage(expected + spare, size)
+
+  // This gets the same batches, but numbered.
+  var twin = copy list
   for _ in 0..5 {
     batch = random_batch(edit rng, expected)
     plain_merge(expected, batch, edit after)
@@ -149,9 +198,23 @@ fn run_short_list(edit rng: random.Rng) {
       if refusal is WouldNotFit(too_large) { needed = too_large.needed }
     }
 
+    var needed_by_twin: Size? = none
+    night = NumberedBatch {
+      from: twin.edition,
+      to: twin.edition + 1,
+      changes: batch,
+      checksum: plain_checksum(after),
+    }
+
+    _ = twin.apply_numbered(night) catch WouldNotFit(too_large) {
+      needed_by_twin = too_large.needed
+    }
+
+    check(needed_by_twin == needed and twin.tokens() == list.tokens(), "a short numbered batch")
     check(needed == if after.size > list.capacity() { after.size } else { none }, "a batch's fit")
     if needed is none { swap(edit expected, edit after) }
     check(list.tokens() == expected, "a short list")
+    check(list.checksum() == plain_checksum(expected), "a short list's checksum")
     for at, token in expected {
       check(list.is_blocked(token), "a blocked card")
       next = token +% 1

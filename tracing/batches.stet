@@ -1,7 +1,7 @@
 // Applies batches while test/stores.sh traces its memory. The lines that it prints land in the same
 // stream as the trace, and tell check.stet what to look for.
 
-import blocklist { Blocklist, Change, Token }
+import blocklist { Blocklist, Change, NumberedBatch, Token }
 import random
 import ./check { reads_of_first, reads_of_second }
 
@@ -30,11 +30,7 @@ fn store_one_back(edit slots: [Token]) {
 }
 
 // The slots that should be stored in are just those that end up with a different token.
-fn watch_batch(name: Str, edit list: Blocklist, batch: [Change]) {
-  before = copy list.tokens()
-  announce("start {name}")
-  _ = list.apply(batch) catch _ {}
-  after = list.tokens()
+fn expect_stores(before: [Token], after: [Token]) {
   var start = 0
   for at in 0..=after.size {
     if at == after.size or before.get(at) == after[at] {
@@ -44,6 +40,57 @@ fn watch_batch(name: Str, edit list: Blocklist, batch: [Change]) {
   }
 
   announce("check")
+}
+
+fn watch_batch(name: Str, edit list: Blocklist, batch: [Change]) {
+  before = copy list.tokens()
+  announce("start {name}")
+  _ = list.apply(batch) catch _ {}
+  expect_stores(before, list.tokens())
+}
+
+fn watch_numbered(name: Str, edit list: Blocklist, batch: NumberedBatch, is_accepted: Bool) {
+  before = copy list.tokens()
+  announce("start {name}")
+  var was_accepted = true
+  _ = list.apply_numbered(batch) catch _ { was_accepted = false }
+  if was_accepted != is_accepted { panic("{name} had the wrong outcome") }
+  expect_stores(before, if is_accepted { list.tokens() } else { before })
+}
+
+// The ticket's batch for a million tokens, on a shorter list, and each way of turning it down.
+fn watch_numbered_night(size: Size) {
+  var changes = List<Change>()
+  for k in 1..size / 10 {
+    changes.extend([:remove(Token(100 * k)), :add(Token(100 * k + 15))])
+  }
+
+  var issuers = Blocklist.from_storage(tens(size), size)
+  var list = Blocklist.restore(tens(size), size, 7, issuers.checksum())
+  _ = issuers.apply(changes)
+  batch = NumberedBatch { from: 7, to: 8, changes, checksum: issuers.checksum() }
+
+  point_out(list.tokens(), list.capacity())
+  watch_numbered("bad editions", edit list, NumberedBatch { ..batch, to: 7 }, false)
+  watch_numbered("an old batch", edit list, NumberedBatch { ..batch, from: 5, to: 6 }, false)
+  watch_numbered("a gap", edit list, NumberedBatch { ..batch, from: 6 }, false)
+  watch_numbered("a wrong repeat", edit list, NumberedBatch { ..batch, from: 6, to: 7 }, false)
+  watch_numbered(
+    "a lost removal",
+    edit list,
+    NumberedBatch { ..batch, changes: changes[1..] },
+    false,
+  )
+  cut_short = NumberedBatch { ..batch, changes: changes[..changes.size - 1] }
+  watch_numbered("a lost addition", edit list, cut_short, false)
+  watch_numbered("a numbered batch", edit list, batch, true)
+  watch_numbered("its repeat", edit list, batch, true)
+  watch_numbered(
+    "no changes",
+    edit list,
+    NumberedBatch { ..batch, from: 8, to: 9, changes: [] },
+    true,
+  )
 }
 
 fn watch_twice(name: Str, size: Size, spare: Size, batch: [Change]) {
@@ -85,6 +132,8 @@ fn main() {
   // These are long enough to read ahead.
   watch_twice("a long block to the left", 2500, 0, [:remove_range(100, 120), :add(24_005)])
   watch_twice("a long block to the right", 2500, 0, [:add(105), :remove(24_000)])
+
+  watch_numbered_night(300)
 
   var rng = random.new(1)
   for n in 0..40 {
