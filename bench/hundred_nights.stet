@@ -1,7 +1,8 @@
-// Times a terminal's hundred nights and days on ten million random tokens. Only the package's calls
-// are timed. The first line that it prints is the same for every version of the package.
+// Times a terminal's hundred nights and days on ten million random tokens, with plain batches and
+// then with numbered ones. Only the package's calls are timed. The line with the list's size is the
+// same for both, and for every version of the package.
 
-import blocklist { Blocklist, Change, Token }
+import blocklist { Blocklist, Change, NumberedBatch, Token }
 import random
 import sorted
 import sorted/numbers
@@ -58,15 +59,25 @@ fn draw_cards(edit rng: random.Rng, tokens: [Token]) -> List<Token> {
   })
 }
 
-fn main() {
+fn run_nights(is_numbered: Bool) {
   var rng = random.new(1), list = starting_list(edit rng), batch = List<Change>()
+  var issuers = if is_numbered { copy list } else { Blocklist.new(0) }
   var ordinary = 0s, large = 0s, checking = 0s, moved = 0, blocked = 0
   batch.reserve(1_000_060)
   for night in 1..=100 {
     is_large = night % 10 == 0
     draw_batch(edit rng, list.tokens(), if is_large { 1_000_000 } else { 100_000 }, edit batch)
+    if is_numbered { _ = issuers.apply(batch) }
+    numbered = NumberedBatch {
+      from: list.edition,
+      to: u64(night),
+      changes: batch,
+      checksum: issuers.checksum(),
+    }
+
     dusk = Clock.monotonic()
-    moved += list.apply(batch).moved
+    summary = if is_numbered { list.apply_numbered(numbered) } else { list.apply(batch) }
+    moved += summary.moved
     if is_large { large += Clock.monotonic() - dusk } else { ordinary += Clock.monotonic() - dusk }
 
     cards = draw_cards(edit rng, list.tokens())
@@ -80,4 +91,11 @@ fn main() {
   Console.print("{list.size} tokens, checksum {checksum}, {moved} moved, {blocked} blocked")
   Console.print("90 ordinary nights {ordinary.ms()} ms, 10 large nights {large.ms()} ms")
   Console.print("100 days {checking.ms()} ms, in all {(ordinary + large + checking).ms()} ms")
+}
+
+fn main() {
+  Console.print("Plain batches")
+  run_nights(is_numbered: false)
+  Console.print("Numbered batches")
+  run_nights(is_numbered: true)
 }
