@@ -9,7 +9,7 @@ import ./batch { adds, is_first_problem, is_well_formed, removes, validate }
 import ./checksum { exact_sum, sum_scrambles, wrapped }
 import ./lookup { Ruler, is_listed }
 import ./merge { checksum_after, merge, size_over_limit }
-import ./order { is_rising }
+import ./order { is_rising, range_is_slice }
 import ./slots { Slots }
 import ./update { is_update, needs_write, updated }
 
@@ -236,6 +236,7 @@ pub fn Blocklist.range_checksum(self, first: Token, last: Token) -> Checksum fai
   if first > last { fail ReversedRange { first, last } }
   start = @tokens().partition_point(token => token < first)
   end = @tokens().partition_point(token => token <= last)
+  proof range_is_slice(@tokens(), first, last, start, end)
   Checksum { count: end - start, sum: sum_scrambles(@tokens()[start..end]) }
 }
 
@@ -304,6 +305,62 @@ pub fn Blocklist.apply(edit self, changes: [Change]) -> Summary fails Malformed 
 // the list is already at is a repeat, and only its checksum is compared.
 pub fn Blocklist.apply_numbered(edit self, batch: NumberedBatch) -> Summary
     fails BadEditions | Malformed | Old | Gap | WouldNotFit | Mismatch {
+  spec before = (old self).tokens()
+  spec after = updated(before, batch.changes)
+  spec edition = old @edition
+  spec is_sound = batch.from < batch.to and is_well_formed(batch.changes)
+  spec is_repeat = is_sound and batch.to == edition
+  spec is_next = is_sound and batch.from == edition
+  spec fits = after.size <= (old self).capacity()
+
+  // The first rule that applies decides.
+  claim (fails BadEditions) == (batch.to <= batch.from)
+  claim (fails Malformed) == (batch.from < batch.to and not is_well_formed(batch.changes))
+  claim (fails Old) == (is_sound and batch.to < edition)
+  claim (fails Gap) == (is_sound and batch.to > edition and batch.from != edition)
+  claim (fails WouldNotFit) == (is_next and not fits)
+  claim succeeds
+    == ((is_repeat and batch.checksum.is_of(before))
+      or (is_next and fits and batch.checksum.is_of(after)))
+
+  // Each refusal says what the terminal needs to know. Any that the rules above leave is a
+  // mismatch.
+  claim if fails BadEditions { from, to } { from == batch.from and to == batch.to }
+  claim if fails Malformed(problem) { is_first_problem(batch.changes, problem) }
+  claim if fails Old { edition: given } { given == edition }
+  claim if fails Gap { edition: given } { given == edition }
+  claim if fails WouldNotFit { needed, capacity } {
+    needed == after.size and capacity == @capacity()
+  }
+
+  claim if fails Mismatch { checksum: given } {
+    given.is_of(if is_repeat { before } else { after })
+  }
+
+  // The list changes only from the edition that the batch was made for, and a batch that's accepted
+  // leaves it with the issuer's edition and checksum.
+  claim if fails or batch.from != edition { identical(self, old self) }
+  claim if succeeds { @edition == batch.to and batch.checksum.is_of(@tokens()) }
+  claim if succeeds and is_repeat { result == Summary {} }
+
+  // One that's applied does just what a plain batch would.
+  claim if succeeds and is_next {
+    @tokens() == after
+      and is_update(before, batch.changes, @tokens())
+      and result.describes(before, @tokens())
+  }
+
+  claim if succeeds {
+    every slot in 0..@capacity() {
+      @writes()[slot] == (old self).writes()[slot] + Int(needs_write(before, @tokens(), slot))
+    }
+  }
+
+  claim @capacity() == (old self).capacity()
+  claim never panics
+  claim never allocates
+  claim terminates
+
   if batch.to <= batch.from { fail BadEditions { from: batch.from, to: batch.to } }
   _ = validate(batch.changes)
   if batch.to < @edition { fail Old { edition: @edition } }

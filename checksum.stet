@@ -34,3 +34,10 @@ pub spec fn Checksum.is_of(self, tokens: [Token]) -> Bool {
 pub spec fn exact_sum(tokens: [Token]) -> Int { tokens.sum(token => Int(scramble(token))) }
 
 pub spec fn wrapped(sum: Int) -> Int { sum.floor_mod(1 << 64) }
+
+// The sum up to a place is the sum up to an earlier one, and that of the tokens between.
+pub proof fn sum_splits(tokens: [Token], start: Int, end: Int) {
+  require 0 <= start <= end <= tokens.size
+  claim exact_sum(tokens[..end]) == exact_sum(tokens[..start]) + exact_sum(tokens[start..end])
+  claim exact_sum(tokens[start..]) == exact_sum(tokens[start..end]) + exact_sum(tokens[end..])
+}

@@ -13,12 +13,12 @@
 
 import ./batch { Change, Token, change_after, change_before, count_additions, is_well_formed }
 import ./checksum { Checksum, exact_sum, scramble, sum_scrambles, wrapped }
-import ./order { is_rising }
+import ./order { is_rising, place }
 import ./plan {
   Plan, Snapshot, count_insertion, count_stretch, growth_is_limited, plan_ends, plan_for, plan_step,
-  search_is_safe,
+  search_is_safe, sum_ends, sum_step,
 }
-import ./search { Splice, goes_on_down, goes_on_up, locate_backward, locate_forward }
+import ./search { Splice, can_locate, goes_on_down, goes_on_up, locate_backward, locate_forward }
 import ./update { count_added, count_unmoved, updated }
 
 // Every write of a merge goes through this, so that tests can watch each one and proofs can count
@@ -99,10 +99,23 @@ internal simd fn checksum_after(tokens: [Token], sum: u64, batch: [Change]) -> C
   claim before locate_forward(_, from, _) { goes_on_up(from) }
   claim never panics
 
+  spec plan = plan_for(tokens, batch)
+  proof plan_ends(plan)
+  proof sum_ends(plan)
+
   var after = Checksum { count: tokens.size, sum }
   if batch.is_empty() { return after }
   var change = batch[0], searched = 0
   for index in 0..batch.size {
+    invariant if index < batch.size { change == batch[index] }
+    invariant 0 <= searched <= plan.source(index)
+    invariant goes_on_up(searched)
+    invariant after.count == tokens.size + plan.target(index) - plan.source(index)
+    invariant after.count <= tokens.size + index
+    invariant after.sum == wrapped(plan.sum(index))
+
+    proof plan_step(plan, index)
+    proof sum_step(plan, index)
     splice = locate_forward(tokens, searched, change)
     searched = splice.resume
     after.count += splice.growth()
@@ -116,6 +129,11 @@ internal simd fn checksum_after(tokens: [Token], sum: u64, batch: [Change]) -> C
 // What a splice adds to the sum of a list's scrambles, modulo 2^64. It reads the tokens that a
 // range removes, and doesn't branch on whether any other change adds or removes.
 inline fn sum_gained(tokens: [Token], change: Change, splice: Splice) -> u64 {
+  proved require can_locate(tokens, change), splice.is_for(tokens, change)
+  spec named = tokens[splice.start..place(tokens, change.last() + 1)]
+  claim result
+    == wrapped((if change is :add(token) { Int(scramble(token)) } else { 0 }) - exact_sum(named))
+
   if change is :remove_range(_, _) { return 0 -% sum_scrambles(tokens[splice.start..splice.end]) }
   scramble(change.first()) *% u64.wrap(splice.growth())
 }
@@ -140,6 +158,7 @@ internal simd fn merge<S: Storage>(
   claim never panics
 
   proof plan_ends(plan)
+  proof sum_ends(plan)
   if batch.is_empty() { return Summary {} }
 
   // The current stretch starts at `source`, and belongs at `target`.
@@ -167,8 +186,10 @@ internal simd fn merge<S: Storage>(
     )
     invariant 0 <= added <= index and 0 <= unmoved <= target - added <= source
     invariant added == plan.added(target) and unmoved == plan.unmoved(target)
+    invariant sum == wrapped(plan.sum(index))
 
     proof plan_step(plan, index)
+    proof sum_step(plan, index)
     proof count_stretch(plan, source, target, plan.source(index) - source)
     proof count_insertion(plan, index)
     proof search_is_safe(plan, index, storage.contents()[..size])

@@ -24,3 +24,16 @@ pub spec fn place(tokens: [Token], bound: Int) -> Int {
 pub spec fn is_split(tokens: [Token], bound: Int) -> Bool {
   every i in place(tokens, bound)..tokens.size { tokens[i] >= bound }
 }
+
+// If just the tokens in start..end are in a range, then filtering by the range gives that slice.
+pub proof fn range_is_slice(tokens: [Token], first: Token, last: Token, start: Int, end: Int) {
+  require 0 <= start <= end <= tokens.size
+  require every i, token in tokens { (first <= token <= last) == (start <= i < end) }
+  decreases tokens.size
+  claim tokens.filter(token => first <= token <= last) == tokens[start..end]
+
+  spec rest = tokens.size - 1
+  if rest >= 0 {
+    range_is_slice(tokens[..rest], first, last, min(start, rest), min(end, rest))
+  }
+}

@@ -5,6 +5,7 @@
 // the two lists hold the same tokens, and that's the stretch that the merge has to move.
 
 import ./batch { Change, Token, count_additions, is_well_formed }
+import ./checksum { exact_sum, scramble, sum_splits }
 import ./order { is_rising, place }
 import ./search { can_locate }
 import ./update { count_added, count_unmoved, is_update, needs_write, updated }
@@ -44,6 +45,13 @@ pub spec fn Plan.has_stretch(self, from: Int, to: Int, count: Int) -> Bool {
 pub spec fn Plan.added(self, end: Int) -> Int { count_added(@before, @after, end) }
 
 pub spec fn Plan.unmoved(self, end: Int) -> Int { count_unmoved(@before, @after, end) }
+
+// The sum of the list's scrambles once the changes before `index` have been made.
+pub spec fn Plan.sum(self, index: Int) -> Int {
+  opaque
+
+  exact_sum(@after[..@target(index)]) + exact_sum(@before[@source(index)..])
+}
 
 // What each slot of the storage holds, and how many times it has been written.
 pub spec data Snapshot { tokens: List<Token>, writes: List<Int> }
@@ -137,6 +145,39 @@ pub proof fn growth_is_limited(plan: Plan, index: Int) {
     plan_step(plan, index)
     growth_is_limited(plan, index + 1)
   }
+}
+
+// The sum starts as the old list's, and ends as the new one's.
+pub proof fn sum_ends(plan: Plan) {
+  require plan.is_valid()
+  claim plan.sum(0) == exact_sum(plan.before), plan.sum(plan.batch.size) == exact_sum(plan.after)
+
+  plan_ends(plan)
+  prove plan.after[..plan.target(0)] == plan.before[..plan.source(0)]
+}
+
+// A change takes out the scrambles of the listed tokens that it names, and an addition puts its own
+// in. The stretch that follows it is the same in both lists.
+pub proof fn sum_step(plan: Plan, index: Int) {
+  require plan.is_valid(), 0 <= index < plan.batch.size
+
+  spec change = plan.batch[index]
+  spec from = place(plan.before, change.last() + 1)
+  spec to = place(plan.after, change.last() + 1)
+  claim plan.source(index) <= from
+  claim plan.sum(index + 1)
+    == plan.sum(index)
+      - exact_sum(plan.before[plan.source(index)..from])
+      + if change is :add(token) { Int(scramble(token)) } else { 0 }
+
+  plan_step(plan, index)
+  prove plan.after[to..plan.target(index + 1)] == plan.before[from..plan.source(index + 1)]
+  prove exact_sum(plan.after[plan.target(index)..to])
+    == if change is :add(token) { Int(scramble(token)) } else { 0 }
+  sum_splits(plan.after, plan.target(index), to)
+  sum_splits(plan.after, to, plan.target(index + 1))
+  sum_splits(plan.before, plan.source(index), from)
+  sum_splits(plan.before, from, plan.source(index + 1))
 }
 
 // A search for a change isn't misled by slots that already have their final tokens, so long as

@@ -1,6 +1,6 @@
 // Rules about several calls, which are here only to be proved. Other programs can't import them.
 
-import ./blocklist { Blocklist, Change, Summary, Token }
+import ./blocklist { Blocklist, Change, Checksum, Edition, NumberedBatch, Summary, Token }
 import ./update { repeat_changes_nothing }
 
 // Nothing that a terminal reads from outside can stop it. `must not panic` doesn't say that, since
@@ -13,6 +13,24 @@ pub fn run_terminal(take storage: List<Token>, count: Int, batch: [Change], card
   list.is_blocked(card)
 }
 
+// Nor can any edition, checksum or range.
+pub fn run_numbered_terminal(
+  take storage: List<Token>,
+  count: Int,
+  edition: Edition,
+  saved: Checksum,
+  batch: NumberedBatch,
+  first: Token,
+  last: Token,
+) -> Bool {
+  claim never panics
+
+  var list = Blocklist.restore(storage, count, edition, saved) catch _ { Blocklist.new(0) }
+  _ = list.apply_numbered(batch) catch _ {}
+  part = list.range_checksum(first, last) catch _ { return false }
+  part == list.checksum()
+}
+
 // A batch that has been accepted is accepted again, and then writes nothing and reports nothing.
 pub fn apply_twice(edit list: Blocklist, batch: [Change]) -> ProofOnly<Bool> {
   claim result
@@ -23,4 +41,33 @@ pub fn apply_twice(edit list: Blocklist, batch: [Change]) -> ProofOnly<Bool> {
   proof repeat_changes_nothing(before, batch)
   summary = list.apply(batch) catch _ { return proof_only(false) }
   proof_only(identical(list, once) and summary == Summary {})
+}
+
+// So is a numbered one.
+pub fn apply_numbered_twice(edit list: Blocklist, batch: NumberedBatch) -> ProofOnly<Bool> {
+  claim result
+
+  _ = list.apply_numbered(batch) catch _ { return proof_only(true) }
+  spec once = list
+  summary = list.apply_numbered(batch) catch _ { return proof_only(false) }
+  proof_only(identical(list, once) and summary == Summary {})
+}
+
+// A numbered batch that's sent again can't unblock a card that was stolen since, whether the card
+// was blocked by a plain batch or a numbered one.
+pub fn send_again(
+  edit list: Blocklist,
+  batch: NumberedBatch,
+  plain: [Change],
+  later: NumberedBatch,
+  card: Token,
+) -> Bool {
+  claim result
+
+  _ = list.apply_numbered(batch) catch _ { return true }
+  _ = list.apply(plain) catch _ {}
+  _ = list.apply_numbered(later) catch _ {}
+  was_blocked = list.is_blocked(card)
+  _ = list.apply_numbered(batch) catch _ {}
+  list.is_blocked(card) == was_blocked
 }
