@@ -1,6 +1,7 @@
 // Rules about several calls, which are here only to be proved. Other programs can't import them.
 
 import ./blocklist { Blocklist, Change, Checksum, Edition, NumberedBatch, Summary, Token }
+import ./damage { one_wrong_token_is_noticed }
 import ./update { repeat_changes_nothing }
 
 // Nothing that a terminal reads from outside can stop it. `must not panic` doesn't say that, since
@@ -70,4 +71,17 @@ pub fn send_again(
   was_blocked = list.is_blocked(card)
   _ = list.apply_numbered(batch) catch _ {}
   list.is_blocked(card) == was_blocked
+}
+
+// A saved list is never restored with one of its tokens changed, whatever it was changed to.
+pub fn restore_with_wrong_token(list: Blocklist, slot: Size, wrong: Token) -> Bool {
+  require slot < list.size, wrong != list.tokens()[slot]
+  claim not result
+
+  var storage = copy list.tokens()
+  storage[slot] = wrong
+  proof one_wrong_token_is_noticed(list.tokens(), slot, wrong, list.checksum())
+  prove storage[..list.size] == list.tokens().with_item_at(slot, wrong)
+  _ = Blocklist.restore(storage, list.size, list.edition, list.checksum()) catch _ { return false }
+  true
 }
