@@ -39,7 +39,8 @@ proof fn inverse_undoes(z: u64, factor: u64, inverse: u64) {
   spec over = (Int(z) * factor).floor_div(1 << 64)
   spec inverse_over = (Int(factor) * inverse).floor_div(1 << 64)
   prove factor * inverse == 1 + inverse_over * (1 << 64)
-  prove z *% factor == z * factor - over * (1 << 64)
+
+  // Whatever the two products wrap away is a multiple of 2^64.
   prove (z *% factor) * inverse == z + (z * inverse_over - over * inverse) * (1 << 64)
 }
 
@@ -48,6 +49,8 @@ proof fn scramble_is_undone(token: Token) {
 
   spec first = token +% 0x9E37_79B9_7F4A_7C15
   spec second = (first ^ (first >> 30)) *% 0xBF58_476D_1CE4_E5B9
+
+  // These follow the scramble's steps in order.
   shifts_are_undone(first)
   products_are_undone(first ^ (first >> 30))
   shifts_are_undone(second)

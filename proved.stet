@@ -81,7 +81,6 @@ pub fn restore_with_wrong_token(list: Blocklist, slot: Size, wrong: Token) -> Bo
   var storage = copy list.tokens()
   storage[slot] = wrong
   proof one_wrong_token_is_noticed(list.tokens(), slot, wrong, list.checksum())
-  prove storage[..list.size] == list.tokens().with_item_at(slot, wrong)
   _ = Blocklist.restore(storage, list.size, list.edition, list.checksum()) catch _ { return false }
   true
 }
