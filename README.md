@@ -1,5 +1,5 @@
 # blocklist
-A packed, sorted list of blocked card tokens, for a payment terminal whose memory it nearly fills. It merges each night's batch of additions, removals and range removals into the list's own storage, with no second copy and no scratch memory.
+A packed, sorted list of blocked card tokens, for a payment terminal whose memory it nearly fills. It merges each night's batch of additions, removals and range removals into the list's own storage, with no second copy and no scratch memory. Numbered batches and a checksum keep it in step with the issuer's list.
 
 Add it to a program with `stet add PATH/TO/blocklist cards/blocklist`.
 
@@ -25,31 +25,89 @@ demo/main.stet is a longer example, with batches that are repeated and refused.
 
 | Call | What it does |
 |-|-|
-| `Blocklist.new(capacity)` | Makes an empty list. It takes 8 bytes a slot, and 1/256 as much again for the directory. That memory is only reserved, so a system that overcommits may run short during a later batch, and not at startup. |
-| `Blocklist.from_storage(storage, size)` | Takes over a `List<u64>` whose first `size` slots hold a saved list. It isn't copied unless you go on using it. Fails with `BadCount` if `size` is negative or more than the storage's, and otherwise with `Unsorted` if the tokens are out of order. `BadCount` gives the `count` and the `storage_size`. |
-| `apply(changes)` | Applies a whole batch, and returns how many tokens were `added`, `removed` and `moved`. Fails with `Malformed` or `WouldNotFit`. |
+| `Blocklist.new(capacity)` | Makes an empty list, at edition 0. It takes 8 bytes a slot, and 1/256 as much again for the directory. That memory is only reserved, so a system that overcommits may run short during a later batch, and not at startup. |
+| `Blocklist.from_storage(storage, size)` | Takes over a `List<u64>` whose first `size` slots hold a saved list. It isn't copied unless you go on using it. Fails with `BadCount` if `size` is negative or more than the storage's, and otherwise with `Unsorted` if the tokens are out of order. `BadCount` gives the `count` and the `storage_size`. The list is at edition 0. |
+| `Blocklist.restore(storage, size, edition, saved)` | Does the same, at a saved edition. Once the count and order have passed, it fails with `Damaged` if the tokens don't have the `saved` checksum, and gives the `checksum` that they have. |
+| `apply(changes)` | Applies a whole plain batch, and returns how many tokens were `added`, `removed` and `moved`. Fails with `Malformed` or `WouldNotFit`. It keeps the checksum right, and leaves the edition alone. |
+| `apply_numbered(batch)` | Applies a `NumberedBatch`, by the rules below. |
 | `is_blocked(token)` | The check at the counter. It finds the token's page in a directory of every 256th token, and usually reads just 256 bytes of that page. |
-| `tokens()`, `size`, `capacity()` | Read the list, as you would to save it. |
+| `tokens()`, `size`, `capacity()`, `edition`, `checksum()` | Read the list, as you would to save it. None of them goes over the tokens. |
+| `range_checksum(first, last)` | The checksum of just the listed tokens in a range, which includes both ends. Fails with `ReversedRange` if `first` is above `last`. |
 
 A token is any u64. A change is `:add(token)`, `:remove(token)` or `:remove_range(first, last)`, which includes both ends. Each change has to lie wholly above the one before it, so a batch that names a token twice is malformed, even if it only repeats a change. Adding a listed token or removing an absent one does nothing. Only the final size has to fit.
 
 An update takes no extra memory, and so it runs on one core. Removed tokens aren't wiped: no call returns them, but they may stay in the spare slots. So use tokens, and not card numbers.
 
-The list lives in RAM. Saving it, and surviving a power cut, are up to you. A block move's stores may overlap, so the storage isn't suited to flash. `from_storage` only checks a saved list's count and order. It can't tell that tokens are missing or damaged, so save a checksum with them.
+The list lives in RAM. Saving it, and surviving a power cut, are up to you. A block move's stores may overlap, so the storage isn't suited to flash. `from_storage` only checks a saved list's count and order. To notice tokens that are missing or damaged, save the edition and checksum with them, and use `restore`.
 
-A program that says `must not panic` can't be released if it calls `apply`, because Stet doesn't carry the proofs of some guards over from an added package. Write `must only panic explicitly` instead, and put `claim never panics` on your functions that call the package.
+A program that says `must not panic` can't be released if it calls `apply` or `apply_numbered`, because Stet doesn't carry the proofs of some guards over from an added package. Write `must only panic explicitly` instead, and put `claim never panics` on your functions that call the package.
+
+## A numbered night
+A numbered batch has the edition that it's `from`, the one that it goes `to`, its `changes`, and the `checksum` of the issuer's list afterward. It may cover several nights, or have no changes.
+
+```stet
+import cards/blocklist { Blocklist, Checksum, Gap, Mismatch, NumberedBatch, Old }
+
+fn receive(edit list: Blocklist, batch: NumberedBatch) {
+  _ = list.apply_numbered(batch) catch refusal {
+    Console.print("Refused, since {refusal}")
+    match refusal {
+      Old(at) => Console.print("Ask for the batch from edition {at.edition}")
+      Gap(at) => Console.print("Ask for the batch from edition {at.edition}")
+      Mismatch(_) => Console.print("Ask again, and if it's the same, ask for a repair")
+      else => {}
+    }
+  }
+}
+
+fn main() {
+  // Last night's list, with the edition and checksum that were saved beside it.
+  saved = Checksum { count: 3, sum: 16688022215603568420 }
+  var list = Blocklist.restore([10, 20, 30, 0], size: 3, edition: 3, saved: saved)
+
+  issuers = Checksum { count: 2, sum: 12787243512127700376 }
+  tonight = NumberedBatch { from: 3, to: 4, changes: [:remove(20)], checksum: issuers }
+  receive(edit list, tonight)
+  receive(edit list, tonight)  // This is a repeat, and changes nothing.
+  Console.print("{list.tokens()} at edition {list.edition}")  // [10, 30] at edition 4
+
+  // The batch from 4 to 5 never came, so this is a gap.
+  receive(edit list, NumberedBatch { from: 5, to: 6, changes: [], checksum: issuers })
+}
+```
+
+The first of these that applies decides. Only the last changes anything.
+
+| If | The outcome |
+|-|-|
+| `to` isn't above `from` | `BadEditions`, with `from` and `to` |
+| The changes are malformed | `Malformed` |
+| `to` is below the list's edition | `Old`, with the list's `edition` |
+| `to` is the list's edition | It's a repeat. If its checksum is the list's, it's accepted and reports no changes. Otherwise `Mismatch`, with the list's `checksum` |
+| `from` isn't the list's edition | `Gap`, with the list's `edition` |
+| The list wouldn't fit | `WouldNotFit` |
+| The list wouldn't have the batch's checksum | `Mismatch`, with the `checksum` that it would have had |
+| None of those | It's applied and reported as a plain batch is, and the edition becomes `to` |
+
+To repair a list that differs from the issuer's, compare `range_checksum` over smaller and smaller ranges, and then apply a plain batch.
+
+An edition is any u64. A `Checksum` has the `count` of the tokens, and the `sum` of their scrambles modulo 2^64. checksum.stet has the issuer's scramble. A count that no list could have, such as a negative one, is refused like any other wrong checksum.
+
+**The checksum guards against accidents, and not forgery.** It has no secret, and anyone can make up other tokens that have the same one. So check by other means that a batch came from the issuer. Nor does it cover the edition, so `restore` takes a saved edition on trust.
 
 ## How it works
 Each change's place is found by searching on from the last one, in strides that double (search.stet). The changes cut the survivors into stretches, and each moves as one block (merge.stet). A stretch that shifts left moves at once. Those that shift right wait until removals cancel the shift or the list ends, and then move from the top down, so nothing unread is overwritten. Each write refreshes the directory entries that it covers (slots.stet).
 
 Searches and moves work on whole cache lines, and read ahead of themselves (cache.stet). If a batch has more additions than there are spare slots, it's searched once beforehand, until enough room is found.
 
+The merge keeps the checksum up to date from the tokens that come and go, so it reads those that a range removes. A numbered batch is always searched once beforehand, to work out the size and checksum that it would leave, and nothing is written unless both are right.
+
 A lookup reckons from the token's value which page it's in, and where in that page (lookup.stet). It checks each guess, and falls back on a binary search, so tokens that aren't evenly spread only make it slower.
 
 ## How fast it is
 These times are for ten million tokens, on one core of a server's Xeon. The list takes 80 MB and the directory 0.3 MB. The caller also has to hold the whole batch, at 24 bytes a change.
 
-bench/hundred_nights.stet runs a hundred nights and days on random tokens, in 1.1 s of the package's time. To repeat it, run `stet build bench/hundred_nights.stet -o tmp/nights && tmp/nights`.
+bench/hundred_nights.stet runs a hundred nights and days on random tokens, in 1.1 s of the package's time with plain batches. To repeat it, run `stet build bench/hundred_nights.stet -o tmp/nights && tmp/nights`.
 
 | | With AVX-512 | With AVX2 only |
 |-|-:|-:|
@@ -58,6 +116,15 @@ bench/hundred_nights.stet runs a hundred nights and days on random tokens, in 1.
 | One of a day's 50,000 checks | 60 ns | 80 ns |
 
 On tokens that are bunched in clusters, a check takes two or three times as long.
+
+It then runs the same nights with numbered batches. These were timed later, on a slower machine, so the plain nights of the same runs are beside them.
+
+| | With AVX-512 | With AVX2 only |
+|-|-:|-:|
+| A numbered night of 100,000 changes | 28 ms (plain 15 ms) | 29 ms (plain 16 ms) |
+| A numbered night of 1,000,000 | 51 ms (plain 48 ms) | 86 ms (plain 83 ms) |
+
+The difference is the search beforehand, which a large plain batch on a nearly full list mostly has to make too.
 
 test/full_size.stet times other batches on a full list, beside a plain merge that needs a second list.
 
@@ -69,26 +136,31 @@ test/full_size.stet times other batches on a full list, beside a plain merge tha
 | 10,000,000 | 290 ms | 75 ms |
 | 1,000 range removals | 8 ms | 13 ms |
 
-Those take longer than the nights above because there's no memory to keep a change's place in. It's searched for once more if the list is too full to be sure of the fit, and once more if its stretch shifts right.
+Those take longer than the nights above because there's no memory to keep a change's place in. It's searched for once more if the list is too full to be sure of the fit, and once more if its stretch shifts right. The ranges were timed before the list had a checksum. They now take about a third longer, since the two million tokens that they remove are read.
 
 ## What's proved
 These hold for every list that the package can make, and every batch.
 
-- After a batch, a card is blocked exactly if the batch added it, or it was blocked before and the batch didn't remove it. The list is always sorted and packed, with no token twice.
+- After a batch is applied, whether plain or numbered, a card is blocked exactly if the batch added it, or it was blocked before and the batch didn't remove it. The list is always sorted and packed, with no token twice.
 - `is_blocked` says exactly whether the token is listed. The directory always matches the storage.
-- A batch is refused as malformed exactly when a range is reversed or a change isn't wholly above the one before it, and the refusal names the first such change. No batch that's accepted both adds and removes a token.
-- Any other batch is refused exactly when the final list wouldn't fit, and the refusal gives the number of slots that it would need.
-- A batch that's refused leaves the list and its directory exactly as they were.
+- A plain batch is refused as malformed exactly when a range is reversed or a change isn't wholly above the one before it, and the refusal names the first such change. No batch that's accepted both adds and removes a token.
+- Any other plain batch is refused exactly when the final list wouldn't fit, and the refusal gives the number of slots that it would need.
+- A numbered batch has exactly the outcome that the table above gives, and each refusal holds what the table says.
+- A numbered batch changes the list only from the edition that it was made for. One that's accepted leaves the list with the batch's edition and checksum.
+- A batch that's refused, or a numbered one that's a repeat, writes no slot, and leaves the list, its directory, its edition and its checksum exactly as they were.
+- No call takes a list's edition back, and a plain batch leaves it alone. If a numbered batch was accepted, sending it again after other batches neither blocks nor unblocks any card.
+- The checksum is always the count of the listed tokens and the sum of their scrambles, and a range's is that of just the listed tokens in it. A range is refused exactly when it's reversed. That the scramble is the issuer's is only tested.
 - A slot gets one write, by a block move or an addition, if it needs a different token. Otherwise it gets none. So each survivor moves at most once, and no move lands on a token that's already in its final place.
 - A batch that has been accepted is accepted again, and then writes nothing and reports no changes.
 - The summary's three counts are right.
-- In the fit check, the merge and each run that shifts right, every search after the first starts at most 8 slots behind the place that the last one found. With 32 slots or more ahead of it, it goes on from there in strides. That those double is only tested.
+- In the search beforehand, the merge and each run that shifts right, every search after the first starts at most 8 slots behind the place that the last one found. With 32 slots or more ahead of it, it goes on from there in strides. That those double is only tested.
 - `from_storage` refuses a count exactly when it's negative or more than the storage's size, and gives both numbers. With any other count, it accepts exactly the lists that are sorted with no repeats, and keeps their tokens. Otherwise it names the first token that's out of order.
-- `apply` never loops forever, and nothing in the package panics, whatever storage, count, batch or card it's given.
+- `restore` does the same, and then accepts exactly the tokens that have the saved checksum, at the saved edition. Otherwise it gives the checksum that they have. A list with just one token changed is always refused. Damage to several could cancel out.
+- `apply` and `apply_numbered` never loop forever, and nothing in the package panics, whatever storage, count, edition, checksum, batch, range or card it's given.
 
-The compiler also checks that `apply` and `is_blocked` never allocate.
+The compiler also checks that `apply`, `apply_numbered`, `range_checksum` and `is_blocked` never allocate.
 
-The claims are on `Blocklist` in blocklist.stet, apart from those on a repeated batch and on a whole run without a panic, which are in proved.stet, and those on searches, in merge.stet and search.stet. They use the terms in update.stet, order.stet and batch.stet. plan.stet has the reasoning for the merge.
+The claims are on `Blocklist` in blocklist.stet, apart from those on a repeated batch, a changed token and a whole run without a panic, which are in proved.stet, and those on searches, in merge.stet and search.stet. They use the terms in update.stet, order.stet, batch.stet and checksum.stet. plan.stet has the reasoning for the merge, and damage.stet for a changed token.
 
 ## Where the proofs stop
 - They're about the source. They trust the compiler and Stet's libraries, including the vector store, and suppose that memory doesn't run out.
@@ -99,11 +171,12 @@ The claims are on `Blocklist` in blocklist.stet, apart from those on a repeated 
 Some checks that are proved never to fail are still in the built code.
 
 ## What's only tested
-- **The built code.** test/full_size.stet compares it with a plain merge, on ten million tokens, on thousands of random lists, and on block moves of every short length and distance. test/vector_code.sh runs that on two optimized builds: the widest version that the machine has, and the one without AVX-512. Nothing runs the versions for arm64, or for an x86-64 processor without AVX2, unless the tests are run on one.
-- **That a token in its final place isn't stored back there.** test/stores.sh traces every store with valgrind, for about 90 batches on short lists, and checks that just the slots that need a different token get one. It traces a development build, so it doesn't see what the optimizer or the vector instructions do. It's skipped on a machine without valgrind.
-- **That it does little work.** Tests check that a search's probes grow with the log of its distance, that changes which do nothing don't split a block, that a small batch doesn't go over the rest of a long list, and that a lookup's first guess is close on random tokens.
+- **That the scramble is the issuer's.** The code and the claims share it. Tests compare it with checksums that the issuer gave, of up to a million tokens, and with a plain version.
+- **The built code.** test/full_size.stet compares it with a plain merge and a plain checksum, on ten million tokens, on thousands of random lists, and on block moves of every short length and distance. test/vector_code.sh runs that on two optimized builds: the widest version that the machine has, and the one without AVX-512. Nothing runs the versions for arm64, or for an x86-64 processor without AVX2, unless the tests are run on one.
+- **That a token in its final place isn't stored back there.** test/stores.sh traces every store with valgrind, for about 100 plain and numbered batches on short lists, and checks that just the slots that need a different token get one. It traces a development build, so it doesn't see what the optimizer or the vector instructions do. It's skipped on a machine without valgrind.
+- **That it does little work.** Tests check that a search's probes grow with the log of its distance, that changes which do nothing don't split a block, that neither a small batch nor reading a checksum goes over the rest of a long list, and that a lookup's first guess is close on random tokens.
 - **That a check uses the directory.** Tests spoil every token outside a card's page and the two beside it, and the answers stay right. They wouldn't notice a read whose result isn't used.
 - **That making or restoring a list takes no second copy of it.**
 - **The wording of the refusals.**
 
-As a check on the claims themselves, the merge is also compared with a plain version (model.tests), in storage that records each write. That's done for random lists, and for every list and batch over five tokens, both alone and inside a list that's long enough for the searches to take their strides.
+As a check on the claims themselves, the merge is also compared with a plain version (model.tests), in storage that records each write. That's done for random lists, and for every list and batch over five tokens, both alone and inside a list that's long enough for the searches to take their strides. Numbered batches are compared with a plain version of their rules.
