@@ -34,6 +34,10 @@ pub type Edition = u64
 // has afterward. The changes are borrowed, and not copied.
 pub data NumberedBatch { from: Edition, to: Edition, changes: [Change], checksum: Checksum }
 
+// The changes that take this terminal's tokens to the issuer's list, and that list's edition and
+// checksum. The changes are borrowed, and not copied.
+pub data Repair { edition: Edition, changes: [Change], checksum: Checksum }
+
 // The first `size` slots hold the list, and the rest are spare. `sum` is that of its scrambles.
 pub type Blocklist {
   slots: Slots,
@@ -91,7 +95,7 @@ pub BadEditions is Shown {
   }
 }
 
-// The list is at this edition, which is past the one that the batch goes to.
+// The list is at this edition, which is past the one that the batch or repair goes to.
 pub data Old { edition: Edition }
 
 pub Old is Shown {
@@ -109,7 +113,7 @@ pub Gap is Shown {
   }
 }
 
-// The list would be left with this checksum, which isn't the batch's. For a repeat, it's the one
+// The list would be left with this checksum, which isn't the issuer's. For a repeat, it's the one
 // that the list has now.
 pub data Mismatch { checksum: Checksum }
 
@@ -370,15 +374,39 @@ pub fn Blocklist.apply_numbered(edit self, batch: NumberedBatch) -> Summary
   }
 
   if batch.from != @edition { fail Gap { edition: @edition } }
-  foreseen = checksum_after(@tokens(), @sum, batch.changes)
+  @check_outcome(batch.changes, batch.checksum)
+
+  @edition = batch.to
+  @merge_in(batch.changes)
+}
+
+// Takes the list to the issuer's, or changes nothing. Its changes are applied even if the list is
+// already at its edition.
+pub fn Blocklist.apply_repair(edit self, repair: Repair) -> Summary
+    fails Malformed | WouldNotFit | Mismatch | Old {
+  claim never allocates
+
+  _ = validate(repair.changes)
+  @check_outcome(repair.changes, repair.checksum)
+
+  // A repair that comes late could unblock a card that was stolen since.
+  if repair.edition < @edition { fail Old { edition: @edition } }
+
+  @edition = repair.edition
+  @merge_in(repair.changes)
+}
+
+// Fails unless the list that the changes would leave fits, and has the issuer's checksum.
+fn Blocklist.check_outcome(self, changes: [Change], issuers: Checksum)
+    fails WouldNotFit | Mismatch {
+  proved require is_well_formed(changes)
+
+  foreseen = checksum_after(@tokens(), @sum, changes)
   if foreseen.count > @capacity() {
     fail WouldNotFit { needed: foreseen.count, capacity: @capacity() }
   }
 
-  if foreseen != batch.checksum { fail Mismatch { checksum: foreseen } }
-
-  @edition = batch.to
-  @merge_in(batch.changes)
+  if foreseen != issuers { fail Mismatch { checksum: foreseen } }
 }
 
 // Applies changes that have passed their checks.
