@@ -659,3 +659,90 @@ test "a full list of a million notices that a repair has lost its last change" {
     == Summary { added: 100_000, removed: 100_000, moved: 100_000 }
   expect list.edition == 7 and model.checksum_of(list.tokens()) == after
 }
+
+// Why a list that's kept the plain way would refuse a repair. The last reason isn't the ticket's.
+fn plain_refusal(tokens: [Token], edition: Edition, capacity: Size, repair: Repair) -> Text? {
+  _ = validate(repair.changes) catch problem { return "{problem}" }
+  after = model.updated(tokens, repair.changes)
+  if after.size > capacity { return "{WouldNotFit { needed: after.size, capacity }}" }
+  then = model.checksum_of(after)
+  if repair.checksum != then { return "{Mismatch { checksum: then }}" }
+  if repair.edition >= edition { none } else { "{Old { edition }}" }
+}
+
+// Sends a list a repair, and checks all that comes of it against the plain version.
+fn check_repair(edit list: Blocklist, repair: Repair) {
+  var plain = copy list, edition = list.edition
+  if plain_refusal(list.tokens(), edition, list.capacity(), repair) is some(why) {
+    var said = ""
+    _ = list.apply_repair(repair) catch refusal { said = "{refusal}" }
+    expect said == why
+  } else {
+    after = model.updated(list.tokens(), repair.changes)
+    expect list.apply_repair(repair) == plain.apply(repair.changes)
+    expect list.tokens() == after and after.all(token => list.is_blocked(token))
+    edition = repair.edition
+  }
+
+  expect list.slots.tokens == plain.slots.tokens and list.size == plain.size
+  expect list.edition == edition and list.checksum() == model.checksum_of(list.tokens())
+}
+
+test "a repair agrees with the plain version, for every mix of faults" {
+  editions: List<Edition> = [0, 2, 3, 4, 1 << 63, u64.max_value()]
+  batches: List<List<Change>> = [
+    [],
+    [:add(40)],
+    [:add(7046029254386353131)],  // Its scramble is 0.
+    [:remove_range(0, u64.max_value())],
+    [:add(40), :add(50)],
+    [:add(50), :add(40)],
+    [:remove_range(30, 10)],
+  ]
+
+  (edition, changes) = (each(editions), each(batches))
+  right = model.checksum_of(model.updated([10, 20, 30], changes))
+  for to in editions {
+    for checksum in [right, of_10_20_30, of_10_30, Checksum { ..right, count: Int.min_value() }] {
+      var list = Blocklist.restore([10, 20, 30, 0], 3, edition, of_10_20_30)
+      check_repair(edit list, repair_for(to, changes, checksum))
+    }
+  }
+}
+
+test "repairs agree with the plain version, though some lose a change or come late" (seed: u64) {
+  set_time_limit(120s)
+  var rng = random.new(seed)
+  (limit, percent) = (1 << rng.between(3, 9), rng.below(101))
+  tokens = model.random_tokens(edit rng, limit, percent)
+  var list = Blocklist.from_storage(tokens + List.filled(rng.below(limit), Token(0)), tokens.size)
+  for night in 0..4 {
+    var changes = model.random_batch(edit rng, limit)
+    issuers = model.checksum_of(model.updated(list.tokens(), changes))
+    if changes.size > 0 and rng.below(3) == 0 { _ = changes.remove(rng.below(changes.size)) }
+    repair = repair_for(Edition(night + rng.below(4)), changes, issuers)
+    check_repair(edit list, repair)
+    check_repair(edit list, repair)
+  }
+}
+
+test "a small repair does little work, however long the list is" {
+  size = 1_000_000
+  token = Token(10 * each(0, size / 2, size - 2))
+  moved = tasks.isolated(tasks.Limits { cpu: :total(5s) }, () => {
+    var list = Blocklist.from_storage(tens(size), size), total = 0
+    out = [Change.remove_range(token, token + 5), :add(token + 15)]
+    back = [Change.add(token), :remove(token + 15)]
+    home = list.checksum()
+    _ = list.apply(out)
+    away = list.checksum()
+    for _ in 0..10_000 {
+      total += list.apply_repair(repair_for(0, back, home)).moved
+      total += list.apply_repair(repair_for(0, out, away)).moved
+    }
+
+    total
+  })
+
+  expect moved == 20_000
+}
