@@ -1,12 +1,13 @@
 // Runs nightly batches of several shapes on ten million tokens, and checks each outcome against a
 // plain merge into a second list. It prints how long both took, and how long the batch takes when
-// it's numbered. Then it does the same for many short lists.
+// it's numbered and when it's a repair. Then it checks plain and numbered batches on many short
+// lists.
 //
 // As a script, this gets a development build, which keeps every guard and uses no vectors.
 // vector_code.sh runs it again on the real instructions.
 
 import blocklist {
-  Blocklist, Change, Checksum, Mismatch, NumberedBatch, Summary, Token, WouldNotFit,
+  Blocklist, Change, Checksum, Mismatch, NumberedBatch, Repair, Summary, Token, WouldNotFit,
 }
 import random
 
@@ -101,9 +102,10 @@ fn run_night(name: Str, tokens: [Token], batch: [Change]) {
   check(list.range_checksum(0, u64.max_value()) == issuers, "the widest range after {name}")
   night = NumberedBatch { from: 7, to: 8, changes: batch, checksum: issuers }
   numbered = run_numbered(name, tokens, night, expected, summary)
-  Console.print(
-    "{name}: {end - middle} to move {summary.moved}, numbered {numbered}, plain {middle - start}"
-  )
+  repair = Repair { edition: 8, changes: batch, checksum: issuers }
+  repaired = run_repair(name, tokens, repair, expected, summary)
+  Console.print("{name}: {end - middle} to move {summary.moved}, plain {middle - start}")
+  Console.print("  numbered {numbered}, as a repair {repaired}")
 }
 
 // Sends a batch without its last change, and then whole. Returns how long the second took.
@@ -127,6 +129,30 @@ fn run_numbered(
 
   check(reported == summary and list.tokens() == expected, "{name}, numbered")
   check(list.edition == batch.to and list.checksum() == batch.checksum, "the edition after {name}")
+  elapsed
+}
+
+// Does the same with a repair, for a list at edition 0.
+fn run_repair(
+  name: Str,
+  tokens: [Token],
+  repair: Repair,
+  expected: [Token],
+  summary: Summary,
+) -> Duration {
+  var list = Blocklist.from_storage(copy tokens, tokens.size)
+  cut_short = Repair { ..repair, changes: repair.changes[..repair.changes.size - 1] }
+  _ = list.apply_repair(cut_short) catch refusal {
+    check(refusal is Mismatch(_) | WouldNotFit(_), "the refusal of {name}, as a repair cut short")
+  }
+
+  check(list.tokens() == tokens and list.edition == 0, "{name}, as a repair cut short")
+  start = Clock.monotonic()
+  reported = list.apply_repair(repair)
+  elapsed = Clock.monotonic() - start
+
+  check(reported == summary and list.tokens() == expected, "{name}, as a repair")
+  check(list.edition == repair.edition and list.checksum() == repair.checksum, "{name}, repaired")
   elapsed
 }
 

@@ -1,7 +1,7 @@
 // Applies batches while test/stores.sh traces its memory. The lines that it prints land in the same
 // stream as the trace, and tell check.stet what to look for.
 
-import blocklist { Blocklist, Change, NumberedBatch, Token }
+import blocklist { Blocklist, Change, NumberedBatch, Repair, Token }
 import random
 import ./check { reads_of_first, reads_of_second }
 
@@ -58,13 +58,19 @@ fn watch_numbered(name: Str, edit list: Blocklist, batch: NumberedBatch, is_acce
   expect_stores(before, if is_accepted { list.tokens() } else { before })
 }
 
-// The ticket's batch for a million tokens, on a shorter list, and each way of turning it down.
-fn watch_numbered_night(size: Size) {
+// The ticket's changes for a million tokens, on a shorter list.
+fn swaps(size: Size) -> List<Change> {
   var changes = List<Change>()
   for k in 1..size / 10 {
     changes.extend([:remove(Token(100 * k)), :add(Token(100 * k + 15))])
   }
 
+  changes
+}
+
+// Those as a numbered batch, and each way of turning it down.
+fn watch_numbered_night(size: Size) {
+  changes = swaps(size)
   var issuers = Blocklist.from_storage(tens(size), size)
   var list = Blocklist.restore(tens(size), size, 7, issuers.checksum())
   _ = issuers.apply(changes)
@@ -91,6 +97,34 @@ fn watch_numbered_night(size: Size) {
     NumberedBatch { ..batch, from: 8, to: 9, changes: [] },
     true,
   )
+}
+
+fn watch_repair(name: Str, edit list: Blocklist, repair: Repair, is_accepted: Bool) {
+  before = copy list.tokens()
+  announce("start {name}")
+  var was_accepted = true
+  _ = list.apply_repair(repair) catch _ { was_accepted = false }
+  if was_accepted != is_accepted { panic("{name} had the wrong outcome") }
+  expect_stores(before, if is_accepted { list.tokens() } else { before })
+}
+
+// The same changes as a repair, and each way of turning that down.
+fn watch_repairs(size: Size) {
+  changes = swaps(size)
+  var issuers = Blocklist.from_storage(tens(size), size)
+  var list = Blocklist.restore(tens(size), size, 7, issuers.checksum())
+  _ = issuers.apply(changes)
+  repair = Repair { edition: 7, changes, checksum: issuers.checksum() }
+
+  point_out(list.tokens(), list.capacity())
+  backward = changes.reversed()
+  watch_repair("a malformed repair", edit list, Repair { ..repair, changes: backward }, false)
+  watch_repair("a repair too large", edit list, Repair { ..repair, changes: changes[1..] }, false)
+  cut_short = Repair { ..repair, changes: changes[..changes.size - 1] }
+  watch_repair("a repair cut short", edit list, cut_short, false)
+  watch_repair("an old repair", edit list, Repair { ..repair, edition: 6 }, false)
+  watch_repair("a repair", edit list, repair, true)
+  watch_repair("the repair again", edit list, repair, true)
 }
 
 fn watch_twice(name: Str, size: Size, spare: Size, batch: [Change]) {
@@ -134,6 +168,7 @@ fn main() {
   watch_twice("a long block to the right", 2500, 0, [:add(105), :remove(24_000)])
 
   watch_numbered_night(300)
+  watch_repairs(300)
 
   var rng = random.new(1)
   for n in 0..40 {
