@@ -384,7 +384,51 @@ pub fn Blocklist.apply_numbered(edit self, batch: NumberedBatch) -> Summary
 // already at its edition.
 pub fn Blocklist.apply_repair(edit self, repair: Repair) -> Summary
     fails Malformed | WouldNotFit | Mismatch | Old {
+  spec before = (old self).tokens()
+  spec after = updated(before, repair.changes)
+  spec edition = old @edition
+  spec is_sound = is_well_formed(repair.changes)
+  spec fits = after.size <= (old self).capacity()
+  spec is_right = is_sound and fits and repair.checksum.is_of(after)
+
+  // The first rule that applies decides.
+  claim (fails Malformed) == not is_sound
+  claim (fails WouldNotFit) == (is_sound and not fits)
+  claim (fails Mismatch) == (is_sound and fits and not repair.checksum.is_of(after))
+  claim succeeds == (is_right and repair.edition >= edition)
+
+  // Each refusal says what the terminal needs to know. Any that the rules above leave is old.
+  claim if fails Malformed(problem) { is_first_problem(repair.changes, problem) }
+  claim if fails WouldNotFit { needed, capacity } {
+    needed == after.size and capacity == @capacity()
+  }
+
+  claim if fails Mismatch { checksum: given } { given.is_of(after) }
+  claim if fails Old { edition: given } { given == edition }
+
+  // The list either stays as it was, or has the issuer's edition and checksum.
+  claim if fails { identical(self, old self) }
+  claim if succeeds {
+    @edition == repair.edition and repair.checksum.is_of(@tokens())
+  }
+
+  // One that's applied does just what a plain batch would.
+  claim if succeeds {
+    @tokens() == after
+      and is_update(before, repair.changes, @tokens())
+      and result.describes(before, @tokens())
+  }
+
+  claim if succeeds {
+    every slot in 0..@capacity() {
+      @writes()[slot] == (old self).writes()[slot] + Int(needs_write(before, @tokens(), slot))
+    }
+  }
+
+  claim @capacity() == (old self).capacity()
+  claim never panics
   claim never allocates
+  claim terminates
 
   _ = validate(repair.changes)
   @check_outcome(repair.changes, repair.checksum)

@@ -1,6 +1,6 @@
 // Rules about several calls, which are here only to be proved. Other programs can't import them.
 
-import ./blocklist { Blocklist, Change, Checksum, Edition, NumberedBatch, Summary, Token }
+import ./blocklist { Blocklist, Change, Checksum, Edition, NumberedBatch, Repair, Summary, Token }
 import ./damage { one_wrong_token_is_noticed }
 import ./update { repeat_changes_nothing }
 
@@ -14,13 +14,14 @@ pub fn run_terminal(take storage: List<Token>, count: Int, batch: [Change], card
   list.is_blocked(card)
 }
 
-// Nor can any edition, checksum or range.
+// Nor can any edition, checksum, repair or range.
 pub fn run_numbered_terminal(
   take storage: List<Token>,
   count: Int,
   edition: Edition,
   saved: Checksum,
   batch: NumberedBatch,
+  repair: Repair,
   first: Token,
   last: Token,
 ) -> Bool {
@@ -28,6 +29,7 @@ pub fn run_numbered_terminal(
 
   var list = Blocklist.restore(storage, count, edition, saved) catch _ { Blocklist.new(0) }
   _ = list.apply_numbered(batch) catch _ {}
+  _ = list.apply_repair(repair) catch _ {}
   part = list.range_checksum(first, last) catch _ { return false }
   part == list.checksum()
 }
@@ -54,13 +56,26 @@ pub fn apply_numbered_twice(edit list: Blocklist, batch: NumberedBatch) -> Proof
   proof_only(identical(list, once) and summary == Summary {})
 }
 
+// And so is a repair, though its changes are gone through again.
+pub fn apply_repair_twice(edit list: Blocklist, repair: Repair) -> ProofOnly<Bool> {
+  claim result
+
+  spec before = list.tokens()
+  _ = list.apply_repair(repair) catch _ { return proof_only(true) }
+  spec once = list
+  proof repeat_changes_nothing(before, repair.changes)
+  summary = list.apply_repair(repair) catch _ { return proof_only(false) }
+  proof_only(identical(list, once) and summary == Summary {})
+}
+
 // A numbered batch that's sent again can't unblock a card that was stolen since, whether the card
-// was blocked by a plain batch or a numbered one.
+// was blocked by a plain batch, a numbered one or a repair.
 pub fn send_again(
   edit list: Blocklist,
   batch: NumberedBatch,
   plain: [Change],
   later: NumberedBatch,
+  repair: Repair,
   card: Token,
 ) -> Bool {
   claim result
@@ -68,8 +83,25 @@ pub fn send_again(
   _ = list.apply_numbered(batch) catch _ { return true }
   _ = list.apply(plain) catch _ {}
   _ = list.apply_numbered(later) catch _ {}
+  _ = list.apply_repair(repair) catch _ {}
   was_blocked = list.is_blocked(card)
   _ = list.apply_numbered(batch) catch _ {}
+  list.is_blocked(card) == was_blocked
+}
+
+// Nor can a repair that comes after a later night's batch has been accepted.
+pub fn repair_late(
+  edit list: Blocklist,
+  later: NumberedBatch,
+  repair: Repair,
+  card: Token,
+) -> Bool {
+  require repair.edition < later.to
+  claim result
+
+  _ = list.apply_numbered(later) catch _ { return true }
+  was_blocked = list.is_blocked(card)
+  _ = list.apply_repair(repair) catch _ {}
   list.is_blocked(card) == was_blocked
 }
 
