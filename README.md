@@ -1,5 +1,5 @@
 # blocklist
-A packed, sorted list of blocked card tokens, for a payment terminal whose memory it nearly fills. It merges each night's batch of additions, removals and range removals into the list's own storage, with no second copy and no scratch memory. Numbered batches and a checksum keep it in step with the issuer's list.
+A packed, sorted list of blocked card tokens, for a payment terminal whose memory it nearly fills. It merges each night's batch of additions, removals and range removals into the list's own storage, with no second copy and no scratch memory. Numbered batches, repairs and a checksum keep it in step with the issuer's list.
 
 Add it to a program with `stet add PATH/TO/blocklist cards/blocklist`.
 
@@ -30,6 +30,7 @@ demo/main.stet is a longer example, with batches that are repeated and refused.
 | `Blocklist.restore(storage, size, edition, saved)` | Does the same, at a saved edition. Once the count and order have passed, it fails with `Damaged` if the tokens don't have the `saved` checksum, and gives the `checksum` that they have. |
 | `apply(changes)` | Applies a whole plain batch, and returns how many tokens were `added`, `removed` and `moved`. Fails with `Malformed` or `WouldNotFit`. It keeps the checksum right, and leaves the edition alone. |
 | `apply_numbered(batch)` | Applies a `NumberedBatch`, by the rules below. |
+| `apply_repair(repair)` | Applies a `Repair`, by the rules below. |
 | `is_blocked(token)` | The check at the counter. It finds the token's page in a directory of every 256th token, and usually reads just 256 bytes of that page. |
 | `tokens()`, `size`, `capacity()`, `edition`, `checksum()` | Read the list, as you would to save it. None of them goes over the tokens. |
 | `range_checksum(first, last)` | The checksum of just the listed tokens in a range, which includes both ends. Fails with `ReversedRange` if `first` is above `last`. |
@@ -40,7 +41,7 @@ An update takes no extra memory, and so it runs on one core. Removed tokens aren
 
 The list lives in RAM. Saving it, and surviving a power cut, are up to you. A block move's stores may overlap, so the storage isn't suited to flash. `from_storage` only checks a saved list's count and order. To notice tokens that are missing or damaged, save the edition and checksum with them, and use `restore`.
 
-A program that says `must not panic` can't be released if it calls `apply` or `apply_numbered`, because Stet doesn't carry the proofs of some guards over from an added package. Write `must only panic explicitly` instead, and put `claim never panics` on your functions that call the package.
+A program that says `must not panic` can't be released if it calls `apply`, `apply_numbered` or `apply_repair`, because Stet doesn't carry the proofs of some guards over from an added package. Write `must only panic explicitly` instead, and put `claim never panics` on your functions that call the package.
 
 ## A numbered night
 A numbered batch has the edition that it's `from`, the one that it goes `to`, its `changes`, and the `checksum` of the issuer's list afterward. It may cover several nights, or have no changes.
@@ -89,18 +90,60 @@ The first of these that applies decides. Only the last changes anything.
 | The list wouldn't have the batch's checksum | `Mismatch`, with the `checksum` that it would have had |
 | None of those | It's applied and reported as a plain batch is, and the edition becomes `to` |
 
-To repair a list that differs from the issuer's, compare `range_checksum` over smaller and smaller ranges, and then apply a plain batch.
-
 An edition is any u64. A `Checksum` has the `count` of the tokens, and the `sum` of their scrambles modulo 2^64. checksum.stet has the issuer's scramble. A count that no list could have, such as a negative one, is refused like any other wrong checksum.
 
 **The checksum guards against accidents, and not forgery.** It has no secret, and anyone can make up other tokens that have the same one. So check by other means that a batch came from the issuer. Nor does it cover the edition, so `restore` takes a saved edition on trust.
+
+## A repair
+To find where a list differs from the issuer's, compare `range_checksum` over smaller and smaller ranges. The issuer then sends a repair, which has its `changes`, and the `edition` and `checksum` of the list that they lead to. It may have no changes. It has no edition that it's from, so it mends a gap too.
+
+```stet
+import cards/blocklist { Blocklist, Checksum, NumberedBatch, Repair }
+
+fn main() {
+  // This list has drifted. The issuer's edition 3 has 25 in place of 20.
+  saved = Checksum { count: 3, sum: 16688022215603568420 }
+  var list = Blocklist.restore([10, 20, 30, 0], size: 3, edition: 3, saved: saved)
+
+  fourth = Checksum { count: 4, sum: 9952068357986682291 }
+  tonight = NumberedBatch { from: 3, to: 4, changes: [:add(40)], checksum: fourth }
+  _ = list.apply_numbered(tonight) catch refusal { Console.print("Refused, since {refusal}") }
+
+  repair = Repair { edition: 4, changes: [:remove(20), :add(25), :add(40)], checksum: fourth }
+  _ = list.apply_repair(repair) catch refusal { Console.print("Not repaired, since {refusal}") }
+  Console.print("{list.tokens()} at edition {list.edition}")
+
+  fifth = Checksum { count: 3, sum: 16226049403302016997 }
+  next_night = NumberedBatch { from: 4, to: 5, changes: [:remove(30)], checksum: fifth }
+  _ = list.apply_numbered(next_night) catch refusal { Console.print("Refused, since {refusal}") }
+  Console.print("{list.tokens()} at edition {list.edition}")
+}
+```
+
+```text
+Refused, since the list would be left with the checksum (4, 2177052628742197302), which isn't the issuer's
+[10, 25, 30, 40] at edition 4
+[10, 25, 40] at edition 5
+```
+
+Here too the first that applies decides, and only the last changes anything.
+
+| If | The outcome |
+|-|-|
+| The changes are malformed | `Malformed` |
+| The list wouldn't fit | `WouldNotFit` |
+| The list wouldn't have the repair's checksum | `Mismatch`, with the `checksum` that it would have had |
+| The repair's edition is below the list's | `Old`, with the list's `edition`, since an edition never goes back |
+| None of those | It's applied and reported as a plain batch is, and the list takes its edition |
+
+A repair for the edition that the list already has is still applied. So if it's sent again, it can undo a plain batch that came in between.
 
 ## How it works
 Each change's place is found by searching on from the last one, in strides that double (search.stet). The changes cut the survivors into stretches, and each moves as one block (merge.stet). A stretch that shifts left moves at once. Those that shift right wait until removals cancel the shift or the list ends, and then move from the top down, so nothing unread is overwritten. Each write refreshes the directory entries that it covers (slots.stet).
 
 Searches and moves work on whole cache lines, and read ahead of themselves (cache.stet). If a batch has more additions than there are spare slots, it's searched once beforehand, until enough room is found.
 
-The merge keeps the checksum up to date from the tokens that come and go, so it reads those that a range removes. A numbered batch is always searched once beforehand, to work out the size and checksum that it would leave, and nothing is written unless both are right.
+The merge keeps the checksum up to date from the tokens that come and go, so it reads those that a range removes. A numbered batch or a repair is always searched once beforehand, to work out the size and checksum that it would leave, and nothing is written unless both are right.
 
 A lookup reckons from the token's value which page it's in, and where in that page (lookup.stet). It checks each guess, and falls back on a binary search, so tokens that aren't evenly spread only make it slower.
 
@@ -124,7 +167,7 @@ It then runs the same nights with numbered batches. These were timed later, on a
 | A numbered night of 100,000 changes | 28 ms (plain 15 ms) | 29 ms (plain 16 ms) |
 | A numbered night of 1,000,000 | 51 ms (plain 48 ms) | 86 ms (plain 83 ms) |
 
-The difference is the search beforehand, which a large plain batch on a nearly full list mostly has to make too.
+The difference is the search beforehand, which a large plain batch on a nearly full list mostly has to make too. A repair takes about as long as a numbered batch with the same changes, and test/full_size.stet times both.
 
 test/full_size.stet times other batches on a full list, beside a plain merge that needs a second list.
 
@@ -139,28 +182,29 @@ test/full_size.stet times other batches on a full list, beside a plain merge tha
 Those take longer than the nights above because there's no memory to keep a change's place in. It's searched for once more if the list is too full to be sure of the fit, and once more if its stretch shifts right. The ranges were timed before the list had a checksum. They now take about a third longer, since the two million tokens that they remove are read.
 
 ## What's proved
-These hold for every list that the package can make, and every batch.
+These hold for every list that the package can make, and every batch and repair.
 
-- After a batch is applied, whether plain or numbered, a card is blocked exactly if the batch added it, or it was blocked before and the batch didn't remove it. The list is always sorted and packed, with no token twice.
+- After a batch is applied, whether plain, numbered or a repair, a card is blocked exactly if the batch added it, or it was blocked before and the batch didn't remove it. The list is always sorted and packed, with no token twice.
 - `is_blocked` says exactly whether the token is listed. The directory always matches the storage.
 - A plain batch is refused as malformed exactly when a range is reversed or a change isn't wholly above the one before it, and the refusal names the first such change. No batch that's accepted both adds and removes a token.
 - Any other plain batch is refused exactly when the final list wouldn't fit, and the refusal gives the number of slots that it would need.
-- A numbered batch has exactly the outcome that the table above gives, and each refusal holds what the table says.
+- A numbered batch or a repair has exactly the outcome that its table above gives, and each refusal holds what the table says.
 - A numbered batch changes the list only from the edition that it was made for. One that's accepted leaves the list with the batch's edition and checksum.
-- A batch that's refused, or a numbered one that's a repeat, writes no slot, and leaves the list, its directory, its edition and its checksum exactly as they were.
-- No call takes a list's edition back, and a plain batch leaves it alone. If a numbered batch was accepted, sending it again after other batches neither blocks nor unblocks any card.
+- A repair that's accepted leaves the list with the repair's edition and checksum.
+- A batch or repair that's refused, or a numbered batch that's a repeat, writes no slot, and leaves the list, its directory, its edition and its checksum exactly as they were.
+- No call takes a list's edition back, and a plain batch leaves it alone. If a numbered batch was accepted, sending it again after other batches or repairs neither blocks nor unblocks any card. Nor does a repair for an earlier edition than that batch's.
 - The checksum is always the count of the listed tokens and the sum of their scrambles, and a range's is that of just the listed tokens in it. A range is refused exactly when it's reversed. That the scramble is the issuer's is only tested.
 - A slot gets one write, by a block move or an addition, if it needs a different token. Otherwise it gets none. So each survivor moves at most once, and no move lands on a token that's already in its final place.
-- A batch that has been accepted is accepted again, and then writes nothing and reports no changes.
+- A batch or repair that has just been accepted is accepted again, and then writes nothing and reports no changes.
 - The summary's three counts are right.
 - In the search beforehand, the merge and each run that shifts right, every search after the first starts at most 8 slots behind the place that the last one found. With 32 slots or more ahead of it, it goes on from there in strides. That those double is only tested.
 - `from_storage` refuses a count exactly when it's negative or more than the storage's size, and gives both numbers. With any other count, it accepts exactly the lists that are sorted with no repeats, and keeps their tokens. Otherwise it names the first token that's out of order.
 - `restore` does the same, and then accepts exactly the tokens that have the saved checksum, at the saved edition. Otherwise it gives the checksum that they have. A list with just one token changed is always refused. Damage to several could cancel out.
-- `apply` and `apply_numbered` never loop forever, and nothing in the package panics, whatever storage, count, edition, checksum, batch, range or card it's given.
+- `apply`, `apply_numbered` and `apply_repair` never loop forever, and nothing in the package panics, whatever storage, count, edition, checksum, batch, repair, range or card it's given.
 
-The compiler also checks that `apply`, `apply_numbered`, `range_checksum` and `is_blocked` never allocate.
+The compiler also checks that `apply`, `apply_numbered`, `apply_repair`, `range_checksum` and `is_blocked` never allocate.
 
-The claims are on `Blocklist` in blocklist.stet, apart from those on a repeated batch, a changed token and a whole run without a panic, which are in proved.stet, and those on searches, in merge.stet and search.stet. They use the terms in update.stet, order.stet, batch.stet and checksum.stet. plan.stet has the reasoning for the merge, and damage.stet for a changed token.
+The claims are on `Blocklist` in blocklist.stet, apart from those on a repeated batch, a late repair, a changed token and a whole run without a panic, which are in proved.stet, and those on searches, in merge.stet and search.stet. They use the terms in update.stet, order.stet, batch.stet and checksum.stet. plan.stet has the reasoning for the merge, and damage.stet for a changed token.
 
 ## Where the proofs stop
 - They're about the source. They trust the compiler and Stet's libraries, including the vector store, and suppose that memory doesn't run out.
@@ -173,10 +217,11 @@ Some checks that are proved never to fail are still in the built code.
 ## What's only tested
 - **That the scramble is the issuer's.** The code and the claims share it. Tests compare it with checksums that the issuer gave, of up to a million tokens, and with a plain version.
 - **The built code.** test/full_size.stet compares it with a plain merge and a plain checksum, on ten million tokens, on thousands of random lists, and on block moves of every short length and distance. test/vector_code.sh runs that on two optimized builds: the widest version that the machine has, and the one without AVX-512. Nothing runs the versions for arm64, or for an x86-64 processor without AVX2, unless the tests are run on one.
-- **That a token in its final place isn't stored back there.** test/stores.sh traces every store with valgrind, for about 100 plain and numbered batches on short lists, and checks that just the slots that need a different token get one. It traces a development build, so it doesn't see what the optimizer or the vector instructions do. It's skipped on a machine without valgrind.
-- **That it does little work.** Tests check that a search's probes grow with the log of its distance, that changes which do nothing don't split a block, that neither a small batch nor reading a checksum goes over the rest of a long list, and that a lookup's first guess is close on random tokens.
+- **That a token in its final place isn't stored back there.** test/stores.sh traces every store with valgrind, for about 100 plain batches, numbered batches and repairs on short lists, and checks that just the slots that need a different token get one. It traces a development build, so it doesn't see what the optimizer or the vector instructions do. It's skipped on a machine without valgrind.
+- **That it does little work.** Tests check that a search's probes grow with the log of its distance, that changes which do nothing don't split a block, that neither a small batch or repair nor reading a checksum goes over the rest of a long list, and that a lookup's first guess is close on random tokens.
 - **That a check uses the directory.** Tests spoil every token outside a card's page and the two beside it, and the answers stay right. They wouldn't notice a read whose result isn't used.
 - **That making or restoring a list takes no second copy of it.**
 - **The wording of the refusals.**
+- **That the example of a repair runs as shown.** test/readme.sh runs it in a program that adds the package.
 
-As a check on the claims themselves, the merge is also compared with a plain version (model.tests), in storage that records each write. That's done for random lists, and for every list and batch over five tokens, both alone and inside a list that's long enough for the searches to take their strides. Numbered batches are compared with a plain version of their rules.
+As a check on the claims themselves, the merge is also compared with a plain version (model.tests), in storage that records each write. That's done for random lists, and for every list and batch over five tokens, both alone and inside a list that's long enough for the searches to take their strides. Numbered batches and repairs are compared with a plain version of their rules.
