@@ -182,32 +182,48 @@ test/full_size.stet times other batches on a full list, beside a plain merge tha
 Those take longer than the nights above because there's no memory to keep a change's place in. It's searched for once more if the list is too full to be sure of the fit, and once more if its stretch shifts right. The ranges were timed before the list had a checksum. They now take about a third longer, since the two million tokens that they remove are read.
 
 ## What's proved
-These hold for every list that the package can make, and every batch and repair.
+These hold for every list that the package can make. "A batch" here is a plain batch, a numbered one or a repair, unless the rule says which.
 
-- After a batch is applied, whether plain, numbered or a repair, a card is blocked exactly if the batch added it, or it was blocked before and the batch didn't remove it. The list is always sorted and packed, with no token twice.
+**Which cards are blocked**
+- After a batch is applied, a card is blocked exactly if the batch added it, or it was blocked before and the batch didn't remove it. No batch that's accepted both adds and removes a token.
+- The list is always sorted and packed, with no token twice.
 - `is_blocked` says exactly whether the token is listed. The directory always matches the storage.
-- A plain batch is refused as malformed exactly when a range is reversed or a change isn't wholly above the one before it, and the refusal names the first such change. No batch that's accepted both adds and removes a token.
+- The counts of tokens `added`, `removed` and `moved` are right.
+
+**Refusals**
+- A plain batch is refused as malformed exactly when a range is reversed or a change isn't wholly above the one before it, and the refusal names the first such change.
 - Any other plain batch is refused exactly when the final list wouldn't fit, and the refusal gives the number of slots that it would need.
 - A numbered batch or a repair has exactly the outcome that its table above gives, and each refusal holds what the table says.
-- A numbered batch changes the list only from the edition that it was made for. One that's accepted leaves the list with the batch's edition and checksum.
-- A repair that's accepted leaves the list with the repair's edition and checksum.
-- A batch or repair that's refused, or a numbered batch that's a repeat, writes no slot, and leaves the list, its directory, its edition and its checksum exactly as they were.
-- No call takes a list's edition back, and a plain batch leaves it alone. If a numbered batch was accepted, sending it again after other batches or repairs neither blocks nor unblocks any card. Nor does a repair for an earlier edition than that batch's.
-- The checksum is always the count of the listed tokens and the sum of their scrambles, and a range's is that of just the listed tokens in it. A range is refused exactly when it's reversed. That the scramble is the issuer's is only tested.
-- A slot gets one write, by a block move or an addition, if it needs a different token. Otherwise it gets none. So each survivor moves at most once, and no move lands on a token that's already in its final place.
-- A batch or repair that has just been accepted is accepted again, and then writes nothing and reports no changes.
-- The summary's three counts are right.
-- In the search beforehand, the merge and each run that shifts right, every search after the first starts at most 8 slots behind the place that the last one found. With 32 slots or more ahead of it, it goes on from there in strides. That those double is only tested.
-- `from_storage` refuses a count exactly when it's negative or more than the storage's size, and gives both numbers. With any other count, it accepts exactly the lists that are sorted with no repeats, and keeps their tokens. Otherwise it names the first token that's out of order.
-- `restore` does the same, and then accepts exactly the tokens that have the saved checksum, at the saved edition. Otherwise it gives the checksum that they have. A list with just one token changed is always refused. Damage to several could cancel out.
-- `apply`, `apply_numbered` and `apply_repair` never loop forever, and nothing in the package panics, whatever storage, count, edition, checksum, batch, repair, range or card it's given.
+- A batch that's refused writes no slot, and leaves the list, its directory, its edition and its checksum exactly as they were.
 
-The compiler also checks that `apply`, `apply_numbered`, `apply_repair`, `range_checksum` and `is_blocked` never allocate.
+**Editions and repeats**
+- A numbered batch changes the list only from the edition that it was made for.
+- A numbered batch or a repair that's accepted leaves the list with the edition and checksum that it gives.
+- No batch takes a list's edition back, and a plain batch leaves it alone.
+- If a batch is accepted and then sent again at once, it's accepted again, writes nothing and reports no changes.
+- A numbered batch that was accepted changes nothing if it's sent again later, whatever batches came in between. That isn't true of a plain batch, or of a repair for the list's own edition. Either can unblock a card that was blocked in between.
+- A repair for an edition below the list's changes nothing.
+
+**Checksums and restoring**
+- The checksum is always the count of the listed tokens and the sum of their scrambles. A range's is that of just the listed tokens in it, and a range is refused exactly when it's reversed.
+- `from_storage` refuses a count exactly when it's negative or more than the storage's size, and gives both numbers. With any other count, it accepts exactly the lists that are sorted with no repeats, and keeps their tokens. Otherwise it names the first token that's out of order.
+- `restore` makes the same checks, and then accepts exactly the tokens that have the saved checksum. Otherwise it gives the checksum that they have. A list that it accepts gets the saved edition.
+- `restore` always refuses a saved list in which just one token has changed.
+
+**Moves, searches and never stopping**
+- A slot gets one write, by a block move or an addition, if it needs a different token. Otherwise it gets none. So each survivor moves at most once, and no move lands on a token that's already in its final place.
+- In each pass over a batch, the search for a change's place is told to start at most 8 slots behind the last change's. That it goes on from there, in strides that double, is only tested.
+- No saved storage, count, edition, checksum, batch, range or card makes the package panic, and no batch makes it loop forever.
+
+The compiler also checks that `apply`, `apply_numbered`, `apply_repair`, `range_checksum` and `is_blocked` never allocate. It checks the package's own build, and not your program's or one for JavaScript.
 
 The claims are on `Blocklist` in blocklist.stet, apart from those on a repeated batch, a late repair, a changed token and a whole run without a panic, which are in proved.stet, and those on searches, in merge.stet and search.stet. They use the terms in update.stet, order.stet, batch.stet and checksum.stet. plan.stet has the reasoning for the merge, and damage.stet for a changed token.
 
 ## Where the proofs stop
+- The right checksum doesn't prove that the tokens are the issuer's. Errors in several tokens could cancel out, and a forger can make them do so.
+- Every edition is taken on trust, whether it was saved, or a numbered batch or a repair leads to it. If one is damaged upward, the list takes it and refuses later nights as `Old`, until you `restore` it at the right edition.
 - They're about the source. They trust the compiler and Stet's libraries, including the vector store, and suppose that memory doesn't run out.
+- `new` doesn't refuse a bad capacity. One that's negative, or too large to reserve, stops the program.
 - A write isn't one store by the processor. A block move's stores can overlap, and without AVX-512 they've been seen to put the same token in a slot four times. Writes to the directory aren't counted.
 - A write is proved to change no other slot, but not that it never stores a token back where it already is. That's only tested.
 - They say nothing about how long a call takes, or about a power cut in the middle of a batch.
