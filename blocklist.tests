@@ -746,3 +746,32 @@ test "a small repair does little work, however long the list is" {
 
   expect moved == 20_000
 }
+
+// This is how README.md says to correct an edition.
+fn correct(edit list: Blocklist, edition: Edition) {
+  list = Blocklist.restore(list.tokens(), list.size, edition, list.checksum())
+}
+
+const of_10_20_30_40 = Checksum { count: 4, sum: 2177052628742197302 }
+
+test "a wrong edition shuts out the next night, until it's corrected" {
+  var list = third_edition()
+  _ = list.apply_repair(repair_for(1099511627780, [], of_10_20_30))
+  tonight = numbered(4, 5, [:add(40)], of_10_20_30_40)
+  expect list.apply_numbered(tonight) fails Old { edition: 1099511627780 }
+
+  correct(edit list, 4)
+  expect list.apply_numbered(tonight) == Summary { added: 1, removed: 0, moved: 0 }
+  expect list.is_blocked(40) and list.edition == 5
+}
+
+test "correcting an edition needs no room for a second copy" {
+  size = 100_000
+  edition = tasks.isolated(tasks.Limits { memory: 8 * size + 8 * size / 4 }, () => {
+    var list = Blocklist.from_storage(tens(size), size)
+    correct(edit list, 4)
+    list.edition
+  })
+
+  expect edition == 4
+}
