@@ -1,8 +1,9 @@
 // Rules about several calls, which are here only to be proved. Other programs can't import them.
 
+import ./batch { is_well_formed }
 import ./blocklist { Blocklist, Change, Checksum, Edition, NumberedBatch, Repair, Summary, Token }
 import ./damage { one_wrong_token_is_noticed }
-import ./update { repeat_changes_nothing }
+import ./update { repeat_changes_nothing, updated }
 
 // Nothing that a terminal reads from outside can stop it. `must not panic` doesn't say that, since
 // it leaves a `require` or a ranged parameter for the importer to meet.
@@ -103,6 +104,26 @@ pub fn repair_late(
   was_blocked = list.is_blocked(card)
   _ = list.apply_repair(repair) catch _ {}
   list.is_blocked(card) == was_blocked
+}
+
+// However wrong a list's edition was, once it's corrected the next night gets in, even if it needs
+// every spare slot. None of that takes any memory.
+pub fn correct_then_apply(edit list: Blocklist, night: NumberedBatch) -> Bool {
+  spec after = updated((old list).tokens(), night.changes)
+  spec is_sound = night.from < night.to and is_well_formed(night.changes)
+  claim if is_sound and after.size <= (old list).capacity() and night.checksum.is_of(after) {
+    result and list.tokens() == after
+  }
+
+  claim never panics
+  claim never allocates
+
+  list = Blocklist.restore(list.tokens(), list.size, night.from, list.checksum()) catch _ {
+    return false
+  }
+
+  _ = list.apply_numbered(night) catch _ { return false }
+  true
 }
 
 // A saved list is never restored with one of its tokens changed, whatever it was changed to.
