@@ -1,7 +1,7 @@
 # Notes
 
 ## Open questions
-- Should a repair ever take a list back to an earlier edition? The ticket has the list take any repair's edition, but doesn't name rule 11, so that rule is kept. A repair that passes the ticket's checks, but is for an edition below the list's, is refused as old. Otherwise one that came late could unblock a card that was stolen since, and let old numbered batches in again. So no repair can mend an edition that's too high.
+None.
 
 ## Rules that must always hold
 1. After a batch is applied, a card is blocked exactly if the batch added it, or it was blocked before and the batch didn't remove it. The list stays sorted and packed, with no token twice.
@@ -14,11 +14,12 @@
 8. Each search goes on from the last one, in growing strides. Its work depends on its distance from the change before, and not from an end of the list.
 9. The check at the counter finds its page by the directory, and reads the list's tokens only in or beside that page.
 10. A numbered batch changes the list only from the edition that it was made for, and only into a list with the issuer's checksum.
-11. A list's edition never goes back, not even by a repair, and a plain batch leaves it alone.
+11. No batch or repair ever takes a list's edition back, and a plain batch leaves it alone. It goes down only when the caller corrects it.
 12. The checksum is always that of the tokens that are listed, and reading it or the edition doesn't go over the list.
 13. A batch may read the tokens that it removes, but a small one doesn't go over the rest of the list. Beyond finding them, a range's checksum reads only the tokens in the range.
 14. A repair changes the list only into one with the issuer's checksum, and leaves it at the repair's edition. One that's refused writes nothing.
 15. A repair blocks and unblocks the same cards as a plain batch, with no more moves or memory, and never stops the program.
+16. Correcting an edition changes nothing else. It writes no slot, copies nothing and never stops the program, and later batches and repairs are judged by the corrected edition.
 
 ## Other rules
 - A batch that is both malformed and too large is reported as malformed, at its first bad change.

@@ -31,6 +31,7 @@ demo/main.stet is a longer example, with batches that are repeated and refused.
 | `apply(changes)` | Applies a whole plain batch, and returns how many tokens were `added`, `removed` and `moved`. Fails with `Malformed` or `WouldNotFit`. It keeps the checksum right, and leaves the edition alone. |
 | `apply_numbered(batch)` | Applies a `NumberedBatch`, by the rules below. |
 | `apply_repair(repair)` | Applies a `Repair`, by the rules below. |
+| `correct_edition(edition)` | Puts the list at any edition, higher or lower, and changes nothing else. It's the only way that an edition goes down. |
 | `is_blocked(token)` | The check at the counter. It finds the token's page in a directory of every 256th token, and usually reads just 256 bytes of that page. |
 | `tokens()`, `size`, `capacity()`, `edition`, `checksum()` | Read the list, as you would to save it. None of them goes over the tokens. |
 | `range_checksum(first, last)` | The checksum of just the listed tokens in a range, which includes both ends. Fails with `ReversedRange` if `first` is above `last`. |
@@ -133,10 +134,43 @@ Here too the first that applies decides, and only the last changes anything.
 | The changes are malformed | `Malformed` |
 | The list wouldn't fit | `WouldNotFit` |
 | The list wouldn't have the repair's checksum | `Mismatch`, with the `checksum` that it would have had |
-| The repair's edition is below the list's | `Old`, with the list's `edition`, since an edition never goes back |
+| The repair's edition is below the list's | `Old`, with the list's `edition`, since no repair takes an edition back |
 | None of those | It's applied and reported as a plain batch is, and the list takes its edition |
 
 A repair for the edition that the list already has is still applied. So if it's sent again, it can undo a plain batch that came in between.
+
+## Correcting an edition
+If a list's edition is too high, every later night is refused as `Old`, and so is a correct repair. Ask the issuer which edition the list should be at, and call `correct_edition`. The list keeps its tokens, checksum and capacity, no slot is written, and nothing is copied.
+
+```stet
+import cards/blocklist { Blocklist, Checksum, NumberedBatch, Repair }
+
+fn main() {
+  saved = Checksum { count: 3, sum: 16688022215603568420 }
+  var list = Blocklist.restore([10, 20, 30, 0], size: 3, edition: 3, saved: saved)
+
+  // This was sent for edition 4, but one bit flipped on the way.
+  _ = list.apply_repair(Repair { edition: 1099511627780, changes: [], checksum: saved })
+
+  fifth = Checksum { count: 4, sum: 2177052628742197302 }
+  tonight = NumberedBatch { from: 4, to: 5, changes: [:add(40)], checksum: fifth }
+  _ = list.apply_numbered(tonight) catch refusal { Console.print("Refused, since {refusal}") }
+
+  // The issuer confirms that the list should be at edition 4.
+  list.correct_edition(4)
+  _ = list.apply_numbered(tonight)
+  Console.print("{list.tokens()} at edition {list.edition}")
+}
+```
+
+```text
+Refused, since the batch is older than the list, which is at edition 1099511627780
+[10, 20, 30, 40] at edition 5
+```
+
+Don't correct an edition just because a batch was refused as `Old`. That batch may really be late, and at a lower edition it could unblock a card that was stolen since.
+
+**Don't restore a list from its own tokens,** as in `Blocklist.restore(list.tokens(), …)`. That takes a second copy of them, and the new list has no spare slots.
 
 ## How it works
 Each change's place is found by searching on from the last one, in strides that double (search.stet). The changes cut the survivors into stretches, and each moves as one block (merge.stet). A stretch that shifts left moves at once. Those that shift right wait until removals cancel the shift or the list ends, and then move from the top down, so nothing unread is overwritten. Each write refreshes the directory entries that it covers (slots.stet).
@@ -201,8 +235,9 @@ These hold for every list that the package can make. "A batch" here is a plain b
 - A numbered batch or a repair that's accepted leaves the list with the edition and checksum that it gives.
 - No batch takes a list's edition back, and a plain batch leaves it alone.
 - If a batch is accepted and then sent again at once, it's accepted again, writes nothing and reports no changes.
-- A numbered batch that was accepted changes nothing if it's sent again later, whatever batches came in between. That isn't true of a plain batch, or of a repair for the list's own edition. Either can unblock a card that was blocked in between.
+- A numbered batch that was accepted changes nothing if it's sent again later, whatever batches came in between, so long as the edition wasn't corrected downward. That isn't true of a plain batch, or of a repair for the list's own edition. Either can unblock a card that was blocked in between.
 - A repair for an edition below the list's changes nothing.
+- `correct_edition` gives the list that edition, and changes nothing else. Whatever the edition was before, a well-formed batch from the corrected one to a later one is then applied, if it fits and has the right checksum.
 
 **Checksums and restoring**
 - The checksum is always the count of the listed tokens and the sum of their scrambles. A range's is that of just the listed tokens in it, and a range is refused exactly when it's reversed.
@@ -215,13 +250,13 @@ These hold for every list that the package can make. "A batch" here is a plain b
 - In each pass over a batch, the search for a change's place is told to start at most 8 slots behind the last change's. That it goes on from there, in strides that double, is only tested.
 - No saved storage, count, edition, checksum, batch, range or card makes the package panic, and no batch makes it loop forever.
 
-The compiler also checks that `apply`, `apply_numbered`, `apply_repair`, `range_checksum` and `is_blocked` never allocate. It checks the package's own build, and not your program's or one for JavaScript.
+The compiler also checks that `apply`, `apply_numbered`, `apply_repair`, `correct_edition`, `range_checksum` and `is_blocked` never allocate. It checks the package's own build, and not your program's or one for JavaScript.
 
-The claims are on `Blocklist` in blocklist.stet, apart from those on a repeated batch, a late repair, a changed token and a whole run without a panic, which are in proved.stet, and those on searches, in merge.stet and search.stet. They use the terms in update.stet, order.stet, batch.stet and checksum.stet. plan.stet has the reasoning for the merge, and damage.stet for a changed token.
+The claims are on `Blocklist` in blocklist.stet, apart from those on a repeated batch, a late repair, the night after a correction, a changed token and a whole run without a panic, which are in proved.stet, and those on searches, in merge.stet and search.stet. They use the terms in update.stet, order.stet, batch.stet and checksum.stet. plan.stet has the reasoning for the merge, and damage.stet for a changed token.
 
 ## Where the proofs stop
 - The right checksum doesn't prove that the tokens are the issuer's. Errors in several tokens could cancel out, and a forger can make them do so.
-- Every edition is taken on trust, whether it was saved, or a numbered batch or a repair leads to it. If one is damaged upward, the list takes it and refuses later nights as `Old`, until you `restore` it at the right edition.
+- Every edition is taken on trust, whether it was saved, or a numbered batch or a repair leads to it. If one is damaged upward, the list takes it and refuses later nights as `Old`, until you correct its edition.
 - They're about the source. They trust the compiler and Stet's libraries, including the vector store, and suppose that memory doesn't run out.
 - `new` doesn't refuse a bad capacity. One that's negative, or too large to reserve, stops the program.
 - A write isn't one store by the processor. A block move's stores can overlap, and without AVX-512 they've been seen to put the same token in a slot four times. Writes to the directory aren't counted.
@@ -238,6 +273,6 @@ Some checks that are proved never to fail are still in the built code.
 - **That a check uses the directory.** Tests spoil every token outside a card's page and the two beside it, and the answers stay right. They wouldn't notice a read whose result isn't used.
 - **That making or restoring a list takes no second copy of it.**
 - **The wording of the refusals.**
-- **That the example of a repair runs as shown.** test/readme.sh runs it in a program that adds the package.
+- **That the examples with their output below them run as shown.** test/readme.sh runs them in a program that adds the package.
 
 As a check on the claims themselves, the merge is also compared with a plain version (model.tests), in storage that records each write. That's done for random lists, and for every list and batch over five tokens, both alone and inside a list that's long enough for the searches to take their strides. Numbered batches and repairs are compared with a plain version of their rules.

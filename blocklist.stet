@@ -46,7 +46,7 @@ pub type Blocklist {
   sum: u64,
   pub readonly edition: Edition,
 } where size <= slots.tokens.size
-  claim every method { @edition >= old @edition }
+  claim every method except [correct_edition] { @edition >= old @edition }
   claim is_rising(@slots.tokens[..@size])
   claim @sum == wrapped(exact_sum(@slots.tokens[..@size]))
   // A stale ruler would give the right answers, but slowly, so no other claim would notice it.
@@ -438,6 +438,16 @@ pub fn Blocklist.apply_repair(edit self, repair: Repair) -> Summary
 
   @edition = repair.edition
   @merge_in(repair.changes)
+}
+
+// Puts the list at any edition, in place of one that was damaged. This is the only way that an
+// edition goes down. One that's too low lets late batches in again, so get it from the issuer.
+pub fn Blocklist.correct_edition(edit self, edition: Edition) {
+  claim identical(self, Blocklist { ..old self, edition })
+  claim never panics
+  claim never allocates
+
+  @edition = edition
 }
 
 // Fails unless the list that the changes would leave fits, and has the issuer's checksum.

@@ -660,7 +660,7 @@ test "a full list of a million notices that a repair has lost its last change" {
   expect list.edition == 7 and model.checksum_of(list.tokens()) == after
 }
 
-// Why a list that's kept the plain way would refuse a repair. The last reason isn't the ticket's.
+// Why a list that's kept the plain way would refuse a repair.
 fn plain_refusal(tokens: [Token], edition: Edition, capacity: Size, repair: Repair) -> Text? {
   _ = validate(repair.changes) catch problem { return "{problem}" }
   after = model.updated(tokens, repair.changes)
@@ -747,11 +747,6 @@ test "a small repair does little work, however long the list is" {
   expect moved == 20_000
 }
 
-// This is how README.md says to correct an edition.
-fn correct(edit list: Blocklist, edition: Edition) {
-  list = Blocklist.restore(list.tokens(), list.size, edition, list.checksum())
-}
-
 const of_10_20_30_40 = Checksum { count: 4, sum: 2177052628742197302 }
 
 test "a wrong edition shuts out the next night, until it's corrected" {
@@ -760,16 +755,41 @@ test "a wrong edition shuts out the next night, until it's corrected" {
   tonight = numbered(4, 5, [:add(40)], of_10_20_30_40)
   expect list.apply_numbered(tonight) fails Old { edition: 1099511627780 }
 
-  correct(edit list, 4)
+  list.correct_edition(4)
   expect list.apply_numbered(tonight) == Summary { added: 1, removed: 0, moved: 0 }
   expect list.is_blocked(40) and list.edition == 5
+}
+
+test "correcting an edition changes nothing else, whether it goes up or down" {
+  var list = third_edition()
+  edition = each(Edition(0), 3, 18446744073709551615)
+  list.correct_edition(edition)
+  expect list.edition == edition and list.slots.tokens == [10, 20, 30, 0]
+  expect list.tokens() == [10, 20, 30] and list.checksum() == of_10_20_30 and list.is_blocked(20)
+}
+
+test "a list with no slots can have its edition corrected" {
+  var list = Blocklist.new(0)
+  list.correct_edition(7)
+  expect list.edition == 7 and list.size == 0 and list.capacity() == 0
+  expect list.checksum() == Checksum { count: 0, sum: 0 }
+}
+
+test "a repair is judged by the corrected edition" {
+  var list = third_edition()
+  repair = repair_for(8, [], of_10_20_30)
+  list.correct_edition(9)
+  expect list.apply_repair(repair) fails Old { edition: 9 }
+
+  list.correct_edition(2)
+  expect list.apply_repair(repair) == Summary {} and list.edition == 8
 }
 
 test "correcting an edition needs no room for a second copy" {
   size = 100_000
   edition = tasks.isolated(tasks.Limits { memory: 8 * size + 8 * size / 4 }, () => {
     var list = Blocklist.from_storage(tens(size), size)
-    correct(edit list, 4)
+    list.correct_edition(4)
     list.edition
   })
 

@@ -118,10 +118,7 @@ pub fn correct_then_apply(edit list: Blocklist, night: NumberedBatch) -> Bool {
   claim never panics
   claim never allocates
 
-  list = Blocklist.restore(list.tokens(), list.size, night.from, list.checksum()) catch _ {
-    return false
-  }
-
+  list.correct_edition(night.from)
   _ = list.apply_numbered(night) catch _ { return false }
   true
 }
