@@ -1,8 +1,12 @@
 // Rules about several calls, which are here only to be proved. Other programs can't import them.
 
+import cost
 import ./batch { is_well_formed }
-import ./blocklist { Blocklist, Change, Checksum, Edition, NumberedBatch, Repair, Summary, Token }
+import ./blocklist {
+  BadCount, Blocklist, Change, Checksum, Edition, NumberedBatch, Repair, Summary, Token, Unsorted,
+}
 import ./damage { one_wrong_token_is_noticed }
+import ./order { is_rising }
 import ./update { repeat_changes_nothing, updated }
 
 // Nothing that a terminal reads from outside can stop it. `must not panic` doesn't say that, since
@@ -121,6 +125,34 @@ pub fn correct_then_apply(edit list: Blocklist, night: NumberedBatch) -> Bool {
   list.correct_edition(night.from)
   _ = list.apply_numbered(night) catch _ { return false }
   true
+}
+
+// A terminal that starts up from one load keeps its tokens and its spare slots, damaged or not. It
+// can tell damage by the checksum, and only then loses its edition.
+pub fn start_up(
+  take storage: List<Token>,
+  count: Int,
+  edition: Edition,
+  saved: Checksum,
+) -> Blocklist fails BadCount | Unsorted {
+  spec slots = old storage
+  spec fits = 0 <= count <= slots.size
+  claim (fails BadCount) == not fits
+  claim succeeds == (fits and is_rising(slots[..count]))
+  claim if succeeds {
+    result.tokens() == slots[..count]
+      and result.capacity() == slots.size
+      and (result.checksum() == saved) == saved.is_of(slots[..count])
+      and result.edition == if saved.is_of(slots[..count]) { edition } else { 0 }
+  }
+
+  // This is 1/64 of the storage's bytes. The directory is 1/256, but Stet's model charges it more.
+  claim cost.memory() <= slots.size / 8 + 100
+  claim never panics
+
+  Blocklist.restore(storage, count, edition, saved) catch _ {
+    Blocklist.from_storage(storage, count)
+  }
 }
 
 // A saved list is never restored with one of its tokens changed, whatever it was changed to.

@@ -1,13 +1,6 @@
 import tasks
 import ./model
 
-// This is how a terminal has to start up, if it wants to keep damaged tokens.
-fn start_up(take storage: List<Token>, count: Int, edition: Edition, saved: Checksum) -> Blocklist {
-  Blocklist.restore(storage, count, edition, saved) catch _ {
-    Blocklist.from_storage(storage, count)
-  }
-}
-
 test "starting up needs no room for a second copy, whether or not the tokens are damaged" {
   size = 100_000
   saved = model.checksum_of(List.filled_by(size, n => Token(10 * n)))
