@@ -20,6 +20,7 @@ None.
 14. A repair changes the list only into one with the issuer's checksum, and leaves it at the repair's edition. One that's refused writes nothing.
 15. A repair blocks and unblocks the same cards as a plain batch, with no more moves or memory, and never stops the program.
 16. Correcting an edition changes nothing else. It writes no slot, copies nothing and never stops the program, and later batches and repairs are judged by the corrected edition.
+17. A terminal can start up from one load of its storage, and keep tokens that are damaged, at edition 0. That takes no second copy, loses no spare slot and never stops the program.
 
 ## Other rules
 - A batch that is both malformed and too large is reported as malformed, at its first bad change.

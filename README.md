@@ -27,7 +27,7 @@ demo/main.stet is a longer example, with batches that are repeated and refused.
 |-|-|
 | `Blocklist.new(capacity)` | Makes an empty list, at edition 0. It takes 8 bytes a slot, and 1/256 as much again for the directory. That memory is only reserved, so a system that overcommits may run short during a later batch, and not at startup. |
 | `Blocklist.from_storage(storage, size)` | Takes over a `List<u64>` whose first `size` slots hold a saved list. It isn't copied unless you go on using it. Fails with `BadCount` if `size` is negative or more than the storage's, and otherwise with `Unsorted` if the tokens are out of order. `BadCount` gives the `count` and the `storage_size`. The list is at edition 0. |
-| `Blocklist.restore(storage, size, edition, saved)` | Does the same, at a saved edition. Once the count and order have passed, it fails with `Damaged` if the tokens don't have the `saved` checksum, and gives the `checksum` that they have. |
+| `Blocklist.restore(storage, size, edition, saved)` | Does the same, at a saved edition. Once the count and order have passed, it fails with `Damaged` if the tokens don't have the `saved` checksum, and gives the `checksum` that they have. The storage is then gone, so to keep damaged tokens, start up as [shown below](#keeping-damaged-tokens). |
 | `apply(changes)` | Applies a whole plain batch, and returns how many tokens were `added`, `removed` and `moved`. Fails with `Malformed` or `WouldNotFit`. It keeps the checksum right, and leaves the edition alone. |
 | `apply_numbered(batch)` | Applies a `NumberedBatch`, by the rules below. |
 | `apply_repair(repair)` | Applies a `Repair`, by the rules below. |
@@ -172,6 +172,48 @@ Don't correct an edition just because a batch was refused as `Old`. That batch m
 
 **Don't restore a list from its own tokens,** as in `Blocklist.restore(list.tokens(), …)`. That takes a second copy of them, and the new list has no spare slots.
 
+## Keeping damaged tokens
+To mend damaged tokens with a small repair, and not fetch the whole list, start up with `from_storage`, and give the list its saved edition only if it has the saved checksum. That takes one load of the storage, and no second copy. A bad count or tokens out of order are still refused. Damaged tokens are kept at edition 0, with the storage's capacity.
+
+```stet
+import cards/blocklist { Blocklist, Checksum, Edition, Repair, Token }
+
+fn start_up(take storage: List<Token>, count: Int, edition: Edition, saved: Checksum) -> Blocklist {
+  var list = Blocklist.from_storage(storage, count)
+  if list.checksum() == saved { list.correct_edition(edition) }
+  list
+}
+
+fn main() {
+  // [10, 20, 30] was saved at edition 3, but 20 has become 21.
+  saved = Checksum { count: 3, sum: 16688022215603568420 }
+  var list = start_up([10, 21, 30, 0], count: 3, edition: 3, saved: saved) catch refusal {
+    Console.print("Fetch the whole list, since {refusal}")
+    return
+  }
+
+  if list.checksum() != saved {
+    Console.print("Damaged, with the checksum {list.checksum()}")
+    Console.print("{list.tokens()} at edition {list.edition}")
+
+    // The terminal asks for a repair, and the issuer sends this.
+    _ = list.apply_repair(Repair { edition: 3, changes: [:add(20), :remove(21)], checksum: saved })
+  }
+
+  Console.print("{list.tokens()} at edition {list.edition}")
+}
+```
+
+```text
+Damaged, with the checksum (3, 13276458659802669919)
+[10, 21, 30] at edition 0
+[10, 20, 30] at edition 3
+```
+
+Until the repair comes, `is_blocked` goes by the damaged tokens, so here card 20 isn't blocked. And at edition 0 no repair is refused as `Old`, so hand over only the one that you asked for.
+
+**Don't fall back from `restore` to `from_storage` on the same storage,** as in `Blocklist.restore(storage, …) catch _ { Blocklist.from_storage(storage, count) }`. Storage that you go on using is copied, so that takes twice the memory even when nothing is damaged.
+
 ## How it works
 Each change's place is found by searching on from the last one, in strides that double (search.stet). The changes cut the survivors into stretches, and each moves as one block (merge.stet). A stretch that shifts left moves at once. Those that shift right wait until removals cancel the shift or the list ends, and then move from the top down, so nothing unread is overwritten. Each write refreshes the directory entries that it covers (slots.stet).
 
@@ -244,6 +286,7 @@ These hold for every list that the package can make. "A batch" here is a plain b
 - `from_storage` refuses a count exactly when it's negative or more than the storage's size, and gives both numbers. With any other count, it accepts exactly the lists that are sorted with no repeats, and keeps their tokens. Otherwise it names the first token that's out of order.
 - `restore` makes the same checks, and then accepts exactly the tokens that have the saved checksum. Otherwise it gives the checksum that they have. A list that it accepts gets the saved edition.
 - `restore` always refuses a saved list in which just one token has changed.
+- The steps of `start_up` above refuse just what `from_storage` does, and otherwise keep the tokens and the storage's capacity. The list has the saved checksum exactly when the tokens do. It's then at the saved edition, and otherwise at 0. In Stet's model of memory, those steps take at most 1/64 of the storage again, and 100 bytes. That doesn't cover a copy that your own code makes.
 
 **Moves, searches and never stopping**
 - A slot gets one write, by a block move or an addition, if it needs a different token. Otherwise it gets none. So each survivor moves at most once, and no move lands on a token that's already in its final place.
@@ -252,7 +295,7 @@ These hold for every list that the package can make. "A batch" here is a plain b
 
 The compiler also checks that `apply`, `apply_numbered`, `apply_repair`, `correct_edition`, `range_checksum` and `is_blocked` never allocate. It checks the package's own build, and not your program's or one for JavaScript.
 
-The claims are on `Blocklist` in blocklist.stet, apart from those on a repeated batch, a late repair, the night after a correction, a changed token and a whole run without a panic, which are in proved.stet, and those on searches, in merge.stet and search.stet. They use the terms in update.stet, order.stet, batch.stet and checksum.stet. plan.stet has the reasoning for the merge, and damage.stet for a changed token.
+The claims are on `Blocklist` in blocklist.stet, apart from those on a repeated batch, a late repair, the night after a correction, starting up, a changed token and a whole run without a panic, which are in proved.stet, and those on searches, in merge.stet and search.stet. They use the terms in update.stet, order.stet, batch.stet and checksum.stet. plan.stet has the reasoning for the merge, and damage.stet for a changed token.
 
 ## Where the proofs stop
 - The right checksum doesn't prove that the tokens are the issuer's. Errors in several tokens could cancel out, and a forger can make them do so.
@@ -271,7 +314,7 @@ Some checks that are proved never to fail are still in the built code.
 - **That a token in its final place isn't stored back there.** test/stores.sh traces every store with valgrind, for about 100 plain batches, numbered batches and repairs on short lists, and checks that just the slots that need a different token get one. It traces a development build, so it doesn't see what the optimizer or the vector instructions do. It's skipped on a machine without valgrind.
 - **That it does little work.** Tests check that a search's probes grow with the log of its distance, that changes which do nothing don't split a block, that neither a small batch or repair nor reading a checksum goes over the rest of a long list, and that a lookup's first guess is close on random tokens.
 - **That a check uses the directory.** Tests spoil every token outside a card's page and the two beside it, and the answers stay right. They wouldn't notice a read whose result isn't used.
-- **That making or restoring a list takes no second copy of it.**
+- **That `new` and `restore` take no second copy of the list.**
 - **The wording of the refusals.**
 - **That the examples with their output below them run as shown.** test/readme.sh runs them in a program that adds the package.
 

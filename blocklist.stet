@@ -179,7 +179,8 @@ pub fn Blocklist.from_storage(take storage: List<Token>, size: Int) -> Blocklist
 }
 
 // Does the same for a list that was saved with its edition and checksum. Once the count and order
-// have passed, the tokens have to have that checksum.
+// have passed, the tokens have to have that checksum. A refusal doesn't give the storage back, so
+// to keep damaged tokens, use `from_storage`, compare the checksum, and then `correct_edition`.
 pub fn Blocklist.restore(
   take storage: List<Token>,
   size: Int,
@@ -440,8 +441,8 @@ pub fn Blocklist.apply_repair(edit self, repair: Repair) -> Summary
   @merge_in(repair.changes)
 }
 
-// Puts the list at any edition, in place of one that was damaged. This is the only way that an
-// edition goes down. One that's too low lets late batches in again, so get it from the issuer.
+// Puts the list at any edition, and changes nothing else. This is the only way that an edition goes
+// down, and one that's too low lets late batches in again.
 pub fn Blocklist.correct_edition(edit self, edition: Edition) {
   claim identical(self, Blocklist { ..old self, edition })
   claim never panics

@@ -128,7 +128,7 @@ pub fn correct_then_apply(edit list: Blocklist, night: NumberedBatch) -> Bool {
 }
 
 // A terminal that starts up from one load keeps its tokens and its spare slots, damaged or not. It
-// can tell damage by the checksum, and only then loses its edition.
+// can tell damage by the checksum, and only then loses its edition. README.md shows the same steps.
 pub fn start_up(
   take storage: List<Token>,
   count: Int,
@@ -150,9 +150,9 @@ pub fn start_up(
   claim cost.memory() <= slots.size / 8 + 100
   claim never panics
 
-  Blocklist.restore(storage, count, edition, saved) catch _ {
-    Blocklist.from_storage(storage, count)
-  }
+  var list = Blocklist.from_storage(storage, count)
+  if list.checksum() == saved { list.correct_edition(edition) }
+  list
 }
 
 // A saved list is never restored with one of its tokens changed, whatever it was changed to.

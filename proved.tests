@@ -1,6 +1,34 @@
 import tasks
 import ./model
 
+const of_10_20_30 = Checksum { count: 3, sum: 16688022215603568420 }
+
+test "tokens that have the saved checksum start up at the saved edition" {
+  list = start_up([10, 20, 30, 0], 3, 3, of_10_20_30)
+  expect list.tokens() == [10, 20, 30] and list.checksum() == of_10_20_30
+  expect list.edition == 3 and list.capacity() == 4
+}
+
+test "damaged tokens are kept at edition 0, and a small repair mends them" {
+  var list = start_up([10, 21, 30, 0], 3, 3, of_10_20_30)
+  expect list.checksum() == Checksum { count: 3, sum: 13276458659802669919 }
+  expect list.tokens() == [10, 21, 30] and list.edition == 0 and list.capacity() == 4
+
+  repair = Repair { edition: 3, changes: [:add(20), :remove(21)], checksum: of_10_20_30 }
+  expect list.apply_repair(repair) == Summary { added: 1, removed: 1, moved: 0 }
+  expect list.tokens() == [10, 20, 30] and list.checksum() == of_10_20_30
+  expect list.edition == 3 and list.capacity() == 4
+}
+
+test "a wrong count is refused at startup, or else found as damage" {
+  expect start_up([10, 20, 30, 0], 5, 3, of_10_20_30) fails BadCount { count: 5, storage_size: 4 }
+  expect start_up([10, 20, 30, 0], 4, 3, of_10_20_30) fails Unsorted { index: 3 }
+
+  list = start_up([10, 20, 30, 0], 2, 3, of_10_20_30)
+  expect list.checksum() == Checksum { count: 2, sum: 4515259187209351510 }
+  expect list.tokens() == [10, 20] and list.edition == 0 and list.capacity() == 4
+}
+
 test "starting up needs no room for a second copy, whether or not the tokens are damaged" {
   size = 100_000
   saved = model.checksum_of(List.filled_by(size, n => Token(10 * n)))

@@ -15,7 +15,7 @@ block() {
 stet new "$folder/terminal" tool empty
 cd "$folder/terminal"
 stet add "$package" cards/blocklist
-for section in "A repair" "Correcting an edition"; do
+for section in "A repair" "Correcting an edition" "Keeping damaged tokens"; do
   block "$section" stet >src/main.stet
   stet build src/main.stet --dev -o "$folder/example"
   "$folder/example" >"$folder/printed"
