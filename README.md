@@ -314,7 +314,7 @@ Some checks that are proved never to fail are still in the built code.
 - **That a token in its final place isn't stored back there.** test/stores.sh traces every store with valgrind, for about 100 plain batches, numbered batches and repairs on short lists, and checks that just the slots that need a different token get one. It traces a development build, so it doesn't see what the optimizer or the vector instructions do. It's skipped on a machine without valgrind.
 - **That it does little work.** Tests check that a search's probes grow with the log of its distance, that changes which do nothing don't split a block, that neither a small batch or repair nor reading a checksum goes over the rest of a long list, and that a lookup's first guess is close on random tokens.
 - **That a check uses the directory.** Tests spoil every token outside a card's page and the two beside it, and the answers stay right. They wouldn't notice a read whose result isn't used.
-- **That `new` and `restore` take no second copy of the list.**
+- **That `new` and `restore` take no second copy of the list,** and nor does either recovery in a program that imports the package. test/recovery.stet runs both on ten million tokens, in 82 MB.
 - **The wording of the refusals.**
 - **That the examples with their output below them run as shown.** test/readme.sh runs them in a program that adds the package.
 
