@@ -47,6 +47,11 @@ A program that says `must not panic` can't be released if it calls `apply`, `app
 ## A numbered night
 A numbered batch has the edition that it's `from`, the one that it goes `to`, its `changes`, and the `checksum` of the issuer's list afterward. It may cover several nights, or have no changes.
 
+**Check that each batch or repair came whole from the issuer, editions included, before you hand it over.** Use a signature over the whole message, for example. The package can't tell a damaged edition or a forgery from a true message:
+- If an edition is damaged upward, the list takes it, and refuses later nights as `Old`. Newly stolen cards stay unblocked until you [correct the edition](#correcting-an-edition).
+- If it's damaged downward, the list can take that too, and then accept a late batch, which can unblock a card that was stolen since.
+- A forged batch or repair can block or unblock any cards and still leave the issuer's checksum, so later nights needn't show it.
+
 ```stet
 import cards/blocklist { Blocklist, Checksum, Gap, Mismatch, NumberedBatch, Old }
 
@@ -93,7 +98,7 @@ The first of these that applies decides. Only the last changes anything.
 
 An edition is any u64. A `Checksum` has the `count` of the tokens, and the `sum` of their scrambles modulo 2^64. checksum.stet has the issuer's scramble. A count that no list could have, such as a negative one, is refused like any other wrong checksum.
 
-**The checksum guards against accidents, and not forgery.** It has no secret, and anyone can make up other tokens that have the same one. So check by other means that a batch came from the issuer. Nor does it cover the edition, so `restore` takes a saved edition on trust.
+**The checksum guards against accidents, and not forgery.** It has no secret, and anyone can make up other tokens that have the same one. Nor does it cover the edition, so a saved edition is taken on trust too, with the same risks if it's damaged.
 
 ## A repair
 To find where a list differs from the issuer's, compare `range_checksum` over smaller and smaller ranges. The issuer then sends a repair, which has its `changes`, and the `edition` and `checksum` of the list that they lead to. It may have no changes. It has no edition that it's from, so it mends a gap too.
@@ -299,7 +304,7 @@ The claims are on `Blocklist` in blocklist.stet, apart from those on a repeated 
 
 ## Where the proofs stop
 - The right checksum doesn't prove that the tokens are the issuer's. Errors in several tokens could cancel out, and a forger can make them do so.
-- Every edition is taken on trust, whether it was saved, or a numbered batch or a repair leads to it. If one is damaged upward, the list takes it and refuses later nights as `Old`, until you correct its edition.
+- Every edition is taken on trust, whether it was saved, or you gave it to `correct_edition`, or a numbered batch or a repair leads to it. One that's too high shuts out later nights, and one that's too low lets late batches in.
 - They're about the source. They trust the compiler and Stet's libraries, including the vector store, and suppose that memory doesn't run out.
 - `new` doesn't refuse a bad capacity. One that's negative, or too large to reserve, stops the program.
 - A write isn't one store by the processor. A block move's stores can overlap, and without AVX-512 they've been seen to put the same token in a slot four times. Writes to the directory aren't counted.

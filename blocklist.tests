@@ -747,6 +747,27 @@ test "a small repair does little work, however long the list is" {
   expect moved == 20_000
 }
 
+// The package can't tell these messages from true ones, so README.md has the caller check them.
+test "a repair whose edition is damaged downward lets a late batch unblock a card" {
+  late = numbered(4, 5, [:remove(20)], of_10_30)
+  var list = Blocklist.restore([10, 30, 0, 0], 2, 2, of_10_30), misled = copy list
+  _ = list.apply_repair(repair_for(6, [:add(20)], of_10_20_30))
+  expect list.apply_numbered(late) fails Old { edition: 6 }
+  expect list.is_blocked(20)
+
+  _ = misled.apply_repair(repair_for(4, [:add(20)], of_10_20_30))
+  _ = misled.apply_numbered(late)
+  expect not misled.is_blocked(20) and misled.edition == 5
+}
+
+test "a forged repair can unblock cards, and keep the issuer's checksum" {
+  var list = third_edition()
+  changes: List<Change> = [:remove(20), :remove(30), :add(31), :add(10606894272655397098)]
+  expect list.apply_repair(repair_for(3, changes, of_10_20_30))
+    == Summary { added: 2, removed: 2, moved: 0 }
+  expect list.tokens() == [10, 31, 10606894272655397098] and list.checksum() == of_10_20_30
+}
+
 const of_10_20_30_40 = Checksum { count: 4, sum: 2177052628742197302 }
 
 test "a wrong edition shuts out the next night, until it's corrected" {
