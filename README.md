@@ -291,7 +291,7 @@ These hold for every list that the package can make. "A batch" here is a plain b
 - `from_storage` refuses a count exactly when it's negative or more than the storage's size, and gives both numbers. With any other count, it accepts exactly the lists that are sorted with no repeats, and keeps their tokens. Otherwise it names the first token that's out of order.
 - `restore` makes the same checks, and then accepts exactly the tokens that have the saved checksum. Otherwise it gives the checksum that they have. A list that it accepts gets the saved edition.
 - `restore` always refuses a saved list in which just one token has changed.
-- The steps of `start_up` above refuse just what `from_storage` does, and otherwise keep the tokens and the storage's capacity. The list has the saved checksum exactly when the tokens do. It's then at the saved edition, and otherwise at 0. In Stet's model of memory, those steps take at most 1/64 of the storage again, and 100 bytes. That doesn't cover a copy that your own code makes.
+- The steps of `start_up` above refuse just what `from_storage` does, and otherwise keep the tokens and the storage's capacity. The list has the saved checksum exactly when the tokens do. It's then at the saved edition, and otherwise at 0. That they take no second copy is only tested.
 
 **Moves, searches and never stopping**
 - A slot gets one write, by a block move or an addition, if it needs a different token. Otherwise it gets none. So each survivor moves at most once, and no move lands on a token that's already in its final place.
@@ -319,7 +319,7 @@ Some checks that are proved never to fail are still in the built code.
 - **That a token in its final place isn't stored back there.** test/stores.sh traces every store with valgrind, for about 100 plain batches, numbered batches and repairs on short lists, and checks that just the slots that need a different token get one. It traces a development build, so it doesn't see what the optimizer or the vector instructions do. It's skipped on a machine without valgrind.
 - **That it does little work.** Tests check that a search's probes grow with the log of its distance, that changes which do nothing don't split a block, that neither a small batch or repair nor reading a checksum goes over the rest of a long list, and that a lookup's first guess is close on random tokens.
 - **That a check uses the directory.** Tests spoil every token outside a card's page and the two beside it, and the answers stay right. They wouldn't notice a read whose result isn't used.
-- **That `new` and `restore` take no second copy of the list,** and nor does either recovery in a program that imports the package. test/recovery.stet runs both on ten million tokens, in 82 MB.
+- **That making or restoring a list takes no second copy of it,** and nor does starting up with damaged tokens. test/recovery.stet runs both recoveries on ten million tokens in 82 MB, as a program that imports the package.
 - **The wording of the refusals.**
 - **That the examples with their output below them run as shown.** test/readme.sh runs them in a program that adds the package.
 

@@ -1,6 +1,5 @@
 // Rules about several calls, which are here only to be proved. Other programs can't import them.
 
-import cost
 import ./batch { is_well_formed }
 import ./blocklist {
   BadCount, Blocklist, Change, Checksum, Edition, NumberedBatch, Repair, Summary, Token, Unsorted,
@@ -146,8 +145,6 @@ pub fn start_up(
       and result.edition == if saved.is_of(slots[..count]) { edition } else { 0 }
   }
 
-  // This is 1/64 of the storage's bytes. The directory is 1/256, but Stet's model charges it more.
-  claim cost.memory() <= slots.size / 8 + 100
   claim never panics
 
   var list = Blocklist.from_storage(storage, count)

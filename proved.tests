@@ -29,15 +29,27 @@ test "a wrong count is refused at startup, or else found as damage" {
   expect list.tokens() == [10, 20] and list.edition == 0 and list.capacity() == 4
 }
 
-test "starting up needs no room for a second copy, whether or not the tokens are damaged" {
-  size = 100_000
+test "starting up needs no room for a second copy, however it ends" {
+  (size, capacity) = (100_000, 100_000 + each(0, 200, 100_000))
   saved = model.checksum_of(List.filled_by(size, n => Token(10 * n)))
-  (sixth, expected) = each((Token(50), Edition(4)), (51, 0))
-  edition = tasks.isolated(tasks.Limits { memory: 8 * size + 8 * size / 4 }, () => {
-    var storage = List.filled_by(size, n => Token(10 * n))
+  cases: List<(Int, Token, Text)> = [
+    (size, 50, "edition 4"),
+    (size, 51, "edition 0"),
+    (size - 1, 50, "edition 0"),
+    (size, 60, "unsorted"),
+    (-1, 50, "bad count"),
+  ]
+
+  (count, sixth, expected) = each(cases)
+  outcome = tasks.isolated(tasks.Limits { memory: 8 * capacity + 8 * size / 4 }, () => {
+    var storage = List.filled_by(capacity, n => Token(10 * n))
     storage[5] = sixth
-    start_up(storage, size, 4, saved).edition
+    list = start_up(storage, count, 4, saved) catch refusal {
+      return if refusal is Unsorted(_) { "unsorted" } else { "bad count" }
+    }
+
+    "edition {list.edition}"
   })
 
-  expect edition == expected
+  expect outcome == expected
 }
