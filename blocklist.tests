@@ -1,6 +1,10 @@
 import random
 import tasks
 import ./model
+import ./samples {
+  expect_third_edition, numbered, of_10_20_30, of_10_20_30_40, of_10_25_30_40, of_10_30, repair_for,
+  swaps_in_a_million, tens_from_0, third_edition,
+}
 import ./slots { directory_stride, spoil_outside }
 
 test "a new list blocks nothing, not even the token that fills its spare slots" {
@@ -29,7 +33,7 @@ test "a saved count that's more than the storage's size is refused" {
   expect full.tokens() == [10, 20, 30] and full.capacity() == 3
 }
 
-test "so is one that's far too large, or negative" {
+test "a saved count that's far too large, or negative, is refused" {
   count = each(4_294_967_295, Int.max_value(), -1, Int.min_value())
   expect Blocklist.from_storage([10, 20, 30], count) fails BadCount { count, storage_size: 3 }
 }
@@ -65,15 +69,6 @@ test "restoring gives exactly the saved list, or refuses" (storage: List<Token>,
   }
 }
 
-const of_10_20_30 = Checksum { count: 3, sum: 16688022215603568420 }
-const of_10_30 = Checksum { count: 2, sum: 12787243512127700376 }
-
-fn third_edition() -> Blocklist { Blocklist.restore([10, 20, 30, 0], 3, 3, of_10_20_30) }
-
-fn expect_third_edition(list: Blocklist) {
-  expect list.tokens() == [10, 20, 30] and list.edition == 3 and list.checksum() == of_10_20_30
-}
-
 test "a list starts at edition 0, unless it's restored with another" {
   expect Blocklist.new(4).edition == 0
   expect Blocklist.from_storage([10, 20, 30, 0], 3).edition == 0
@@ -94,7 +89,7 @@ test "saved tokens that don't have their checksum are refused as damaged" {
     == "the saved tokens are damaged, as their checksum of (2, 7) isn't the one that was saved"
 }
 
-test "so are those whose checksum has the right sum, and any other count" {
+test "saved tokens are refused as damaged if their checksum has the right sum and a wrong count" {
   saved = Checksum { ..of_10_20_30, count: each(2, 4, -1, Int.min_value(), Int.max_value()) }
   expect Blocklist.restore([10, 20, 30, 0], 3, 3, saved) fails Damaged { checksum: of_10_20_30 }
 }
@@ -118,12 +113,11 @@ test "making or restoring a list needs no room for a second copy" {
   size = 100_000
   limits = tasks.Limits { memory: 8 * size + 8 * size / 4 }
   expect tasks.isolated(limits, () => Blocklist.new(size).capacity()) == size
-  expect tasks.isolated(limits, () => Blocklist.from_storage(tens(size), size).size) == size
-  saved = model.checksum_of(tens(size))
-  expect tasks.isolated(limits, () => Blocklist.restore(tens(size), size, 1, saved).size) == size
+  expect tasks.isolated(limits, () => Blocklist.from_storage(tens_from_0(size), size).size) == size
+  saved = model.checksum_of(tens_from_0(size))
+  expect tasks.isolated(limits, () => Blocklist.restore(tens_from_0(size), size, 1, saved).size)
+    == size
 }
-
-fn tens(count: Size) -> List<Token> { List.filled_by(count, n => Token(10 * n)) }
 
 test "a list's checksum is that of its tokens, and not of its spare slots" {
   expect Blocklist.new(4).checksum() == Checksum { count: 0, sum: 0 }
@@ -178,7 +172,7 @@ test "reading a checksum does little work, however long the list is" {
   size = 1_000_000
   first = Token(10 * each(0, size / 2, size - 3))
   counted = tasks.isolated(tasks.Limits { cpu: :total(5s) }, () => {
-    list = Blocklist.from_storage(tens(size), size)
+    list = Blocklist.from_storage(tens_from_0(size), size)
     var total = 0
     for _ in 0..100_000 {
       total += list.checksum().count + list.range_checksum(first, first + 20).count
@@ -236,7 +230,7 @@ test "a batch that moves one token does little work, however long the list is" {
   size = 1_000_000
   token = Token(10 * each(size / 2, size - 2))
   moved = tasks.isolated(tasks.Limits { cpu: :total(5s) }, () => {
-    var list = Blocklist.from_storage(tens(size), size), total = 0
+    var list = Blocklist.from_storage(tens_from_0(size), size), total = 0
     for _ in 0..10_000 {
       total += list.apply([:remove(token), :add(token + 15)]).moved
       total += list.apply([:add(token), :remove(token + 15)]).moved
@@ -249,23 +243,20 @@ test "a batch that moves one token does little work, however long the list is" {
 }
 
 test "a full list of a million takes 200,000 changes that each move at most one token" {
-  var list = Blocklist.from_storage(tens(1_000_000), 1_000_000), batch = List<Change>()
-  for k in 0..100_000 {
-    batch.extend([:remove(Token(100 * k)), :add(Token(100 * k + 15))])
-  }
-
+  var list = Blocklist.from_storage(tens_from_0(1_000_000), 1_000_000)
+  batch = swaps_in_a_million()
   expect list.apply(batch) == Summary { added: 100_000, removed: 100_000, moved: 100_000 }
-  expect list.tokens() == model.updated(tens(1_000_000), batch)
+  expect list.tokens() == model.updated(tens_from_0(1_000_000), batch)
 }
 
 test "a check needs only the directory, and the tokens in or beside the card's page" {
-  var list = Blocklist.from_storage(tens(1_000_000), 1_000_000)
+  var list = Blocklist.from_storage(tens_from_0(1_000_000), 1_000_000)
   expect list.is_blocked(5_000_000) and not list.is_blocked(5_000_001)
   check_page_alone(edit list, each(0, 123_456, 500_000, 999_999))
 }
 
 // Here the guesses miss, both of the page and of the place in it.
-test "so does a check on tokens that are bunched up" {
+test "a check on bunched-up tokens needs only the directory, and those in or beside its page" {
   tokens = List.filled_by(100_000, n => Token(1000 * (n / 100).pow(2) + 10 * (n % 100)))
   var list = Blocklist.from_storage(tokens, 100_000)
   check_page_alone(edit list, each(0, 12_345, 50_000, 99_999))
@@ -316,10 +307,6 @@ fn check_nights(seed: u64, limit: Size, max_spare: Size) {
     expect list.checksum() == model.checksum_of(expected)
     expect List.filled_by(limit, n => Token(n)).filter(token => list.is_blocked(token)) == expected
   }
-}
-
-fn numbered(from: Edition, to: Edition, changes: [Change], checksum: Checksum) -> NumberedBatch {
-  NumberedBatch { from, to, changes, checksum }
 }
 
 test "a numbered batch can be repeated, but an old one can't unblock a card" {
@@ -440,16 +427,13 @@ test "each refusal of a numbered batch reads as a sentence" {
 test "a full list of a million notices that a batch has lost its last change" {
   before = Checksum { count: 1_000_000, sum: 4049062294879146172 }
   after = Checksum { count: 1_000_000, sum: 8180135763216047780 }
-  var list = Blocklist.restore(tens(1_000_000), 1_000_000, 7, before), changes = List<Change>()
-  for k in 0..100_000 {
-    changes.extend([:remove(Token(100 * k)), :add(Token(100 * k + 15))])
-  }
-
+  var list = Blocklist.restore(tens_from_0(1_000_000), 1_000_000, 7, before)
+  changes = swaps_in_a_million()
   expect list.apply_numbered(numbered(7, 8, changes[..changes.size - 1], after)) fails Mismatch {
     checksum: Checksum { count: 999_999, sum: 3079645683556910357 },
   }
 
-  expect list.tokens() == tens(1_000_000) and list.edition == 7 and list.checksum() == before
+  expect list.tokens() == tens_from_0(1_000_000) and list.edition == 7 and list.checksum() == before
   expect list.apply_numbered(numbered(7, 8, changes, after))
     == Summary { added: 100_000, removed: 100_000, moved: 100_000 }
   expect list.edition == 8 and model.checksum_of(list.tokens()) == after
@@ -459,7 +443,7 @@ test "a small numbered batch does little work, however long the list is" {
   size = 1_000_000
   token = Token(10 * each(0, size / 2, size - 2))
   moved = tasks.isolated(tasks.Limits { cpu: :total(5s) }, () => {
-    var list = Blocklist.from_storage(tens(size), size), total = 0
+    var list = Blocklist.from_storage(tens_from_0(size), size), total = 0
     (out, back) = (
       [Change.remove_range(token, token + 5), :add(token + 15)],
       [Change.add(token), :remove(token + 15)],
@@ -533,7 +517,7 @@ fn check_numbered(edit list: Blocklist, batch: NumberedBatch) {
   expect list.edition == edition and list.checksum() == model.checksum_of(list.tokens())
 }
 
-test "the first rule that applies decides, for every mix of faults" {
+test "a numbered batch agrees with the plain version, for every mix of faults" {
   editions: List<Edition> = [0, 2, 3, 4, 1 << 63, u64.max_value()]
   batches: List<List<Change>> = [[], [:add(40)], [:add(40), :add(50)], [:add(50), :add(40)]]
   (edition, changes) = (each(editions), each(batches))
@@ -568,12 +552,6 @@ test "numbered batches agree with the plain version, though some lose a change o
     check_numbered(edit list, batch)
   }
 }
-
-fn repair_for(edition: Edition, changes: [Change], checksum: Checksum) -> Repair {
-  Repair { edition, changes, checksum }
-}
-
-const of_10_25_30_40 = Checksum { count: 4, sum: 9952068357986682291 }
 
 test "a repair for the list's own edition is applied, and can be sent again" {
   var list = third_edition()
@@ -645,16 +623,13 @@ test "a repair is only refused as old if nothing else is wrong with it" {
 test "a full list of a million notices that a repair has lost its last change" {
   before = Checksum { count: 1_000_000, sum: 4049062294879146172 }
   after = Checksum { count: 1_000_000, sum: 8180135763216047780 }
-  var list = Blocklist.restore(tens(1_000_000), 1_000_000, 7, before), changes = List<Change>()
-  for k in 0..100_000 {
-    changes.extend([:remove(Token(100 * k)), :add(Token(100 * k + 15))])
-  }
-
+  var list = Blocklist.restore(tens_from_0(1_000_000), 1_000_000, 7, before)
+  changes = swaps_in_a_million()
   expect list.apply_repair(repair_for(7, changes[..changes.size - 1], after)) fails Mismatch {
     checksum: Checksum { count: 999_999, sum: 3079645683556910357 },
   }
 
-  expect list.tokens() == tens(1_000_000) and list.edition == 7 and list.checksum() == before
+  expect list.tokens() == tens_from_0(1_000_000) and list.edition == 7 and list.checksum() == before
   expect list.apply_repair(repair_for(7, changes, after))
     == Summary { added: 100_000, removed: 100_000, moved: 100_000 }
   expect list.edition == 7 and model.checksum_of(list.tokens()) == after
@@ -730,7 +705,7 @@ test "a small repair does little work, however long the list is" {
   size = 1_000_000
   token = Token(10 * each(0, size / 2, size - 2))
   moved = tasks.isolated(tasks.Limits { cpu: :total(5s) }, () => {
-    var list = Blocklist.from_storage(tens(size), size), total = 0
+    var list = Blocklist.from_storage(tens_from_0(size), size), total = 0
     out = [Change.remove_range(token, token + 5), :add(token + 15)]
     back = [Change.add(token), :remove(token + 15)]
     home = list.checksum()
@@ -767,8 +742,6 @@ test "a forged repair can unblock cards, and keep the issuer's checksum" {
     == Summary { added: 2, removed: 2, moved: 0 }
   expect list.tokens() == [10, 31, 10606894272655397098] and list.checksum() == of_10_20_30
 }
-
-const of_10_20_30_40 = Checksum { count: 4, sum: 2177052628742197302 }
 
 test "a wrong edition shuts out the next night, until it's corrected" {
   var list = third_edition()
@@ -809,7 +782,7 @@ test "a repair is judged by the corrected edition" {
 test "correcting an edition needs no room for a second copy" {
   size = 100_000
   edition = tasks.isolated(tasks.Limits { memory: 8 * size + 8 * size / 4 }, () => {
-    var list = Blocklist.from_storage(tens(size), size)
+    var list = Blocklist.from_storage(tens_from_0(size), size)
     list.correct_edition(4)
     list.edition
   })

@@ -1,6 +1,5 @@
 import random
-
-fn evens(count: Size) -> Slots { Slots.new(List.filled_by(count, i => u64(2 * i + 2))) }
+import ./slots { evens }
 
 test "a lookup finds just the listed tokens, wherever the list ends in a page" {
   slots = evens(600)

@@ -1,7 +1,6 @@
 import tasks
 import ./model
-
-const of_10_20_30 = Checksum { count: 3, sum: 16688022215603568420 }
+import ./samples { of_10_20_30, tens_from_0 }
 
 test "tokens that have the saved checksum start up at the saved edition" {
   list = start_up([10, 20, 30, 0], 3, 3, of_10_20_30)
@@ -31,7 +30,7 @@ test "a wrong count is refused at startup, or else found as damage" {
 
 test "starting up needs no room for a second copy, however it ends" {
   (size, capacity) = (100_000, 100_000 + each(0, 200, 100_000))
-  saved = model.checksum_of(List.filled_by(size, n => Token(10 * n)))
+  saved = model.checksum_of(tens_from_0(size))
   cases: List<(Int, Token, Text)> = [
     (size, 50, "edition 4"),
     (size, 51, "edition 0"),
@@ -42,7 +41,7 @@ test "starting up needs no room for a second copy, however it ends" {
 
   (count, sixth, expected) = each(cases)
   outcome = tasks.isolated(tasks.Limits { memory: 8 * capacity + 8 * size / 4 }, () => {
-    var storage = List.filled_by(capacity, n => Token(10 * n))
+    var storage = tens_from_0(capacity)
     storage[5] = sixth
     list = start_up(storage, count, 4, saved) catch refusal {
       return if refusal is Unsorted(_) { "unsorted" } else { "bad count" }

@@ -1,11 +1,11 @@
-const tens: List<Token> = [10, 20, 30, 40, 50]
+const five_tokens: List<Token> = [10, 20, 30, 40, 50]
 
 fn Splice.effect(self) -> (Int, Int, Int) { (@start, @end, @inserted) }
 
 test "a change is located in the same place from either end" {
   (change, expected) = each(cases())
-  expect locate_forward(tens, 0, change).effect() == expected
-  expect locate_backward(tens, tens.size, change).effect() == expected
+  expect locate_forward(five_tokens, 0, change).effect() == expected
+  expect locate_backward(five_tokens, five_tokens.size, change).effect() == expected
 }
 
 fn cases() -> List<(Change, (Int, Int, Int))> {

@@ -1,4 +1,5 @@
-fn evens(count: Size) -> Slots { Slots.new(List.filled_by(count, i => u64(2 * i + 2))) }
+// Full storage that holds 2, 4, 6 and so on.
+pub fn evens(count: Size) -> Slots { Slots.new(List.filled_by(count, i => u64(2 * i + 2))) }
 
 // Fills the slots outside start..end with tokens that would send a search the wrong way, and leaves
 // the directory as it was.

@@ -71,8 +71,8 @@ fn swaps(size: Size) -> List<Change> {
 // Those as a numbered batch, and each way of turning it down.
 fn watch_numbered_night(size: Size) {
   changes = swaps(size)
-  var issuers = Blocklist.from_storage(tens(size), size)
-  var list = Blocklist.restore(tens(size), size, 7, issuers.checksum())
+  var issuers = Blocklist.from_storage(tens_from_10(size), size)
+  var list = Blocklist.restore(tens_from_10(size), size, 7, issuers.checksum())
   _ = issuers.apply(changes)
   batch = NumberedBatch { from: 7, to: 8, changes, checksum: issuers.checksum() }
 
@@ -111,8 +111,8 @@ fn watch_repair(name: Str, edit list: Blocklist, repair: Repair, is_accepted: Bo
 // The same changes as a repair, and each way of turning that down.
 fn watch_repairs(size: Size) {
   changes = swaps(size)
-  var issuers = Blocklist.from_storage(tens(size), size)
-  var list = Blocklist.restore(tens(size), size, 7, issuers.checksum())
+  var issuers = Blocklist.from_storage(tens_from_10(size), size)
+  var list = Blocklist.restore(tens_from_10(size), size, 7, issuers.checksum())
   _ = issuers.apply(changes)
   repair = Repair { edition: 7, changes, checksum: issuers.checksum() }
 
@@ -128,13 +128,13 @@ fn watch_repairs(size: Size) {
 }
 
 fn watch_twice(name: Str, size: Size, spare: Size, batch: [Change]) {
-  var list = Blocklist.from_storage(tens(size + spare), size)
+  var list = Blocklist.from_storage(tens_from_10(size + spare), size)
   point_out(list.tokens(), list.capacity())
   watch_batch(name, edit list, batch)
   watch_batch("{name}, repeated", edit list, batch)
 }
 
-fn tens(count: Size) -> List<Token> { List.filled_by(count, n => Token(10 * (n + 1))) }
+fn tens_from_10(count: Size) -> List<Token> { List.filled_by(count, n => Token(10 * (n + 1))) }
 
 // Adds and removes equally often, so that the shift keeps coming back to nothing.
 fn random_batch(edit rng: random.Rng, size: Size) -> List<Change> {
@@ -157,7 +157,7 @@ fn random_batch(edit rng: random.Rng, size: Size) -> List<Change> {
 }
 
 fn main() {
-  var slots = tens(4)
+  var slots = tens_from_10(4)
   store_one_back(edit slots)
   watch_twice("removing 20 from [10, 20, 30, 40]", 4, 0, [:remove(20)])
   watch_twice("a batch that wouldn't fit", 4, 0, [:add(5), :remove(20), :add(45)])
