@@ -7,6 +7,9 @@ import ./samples {
 }
 import ./slots { directory_stride, spoil_outside }
 
+// Lets other files of tests see the spare slots too.
+pub fn all_slots(list: Blocklist) -> [Token] { list.slots.tokens }
+
 test "a new list blocks nothing, not even the token that fills its spare slots" {
   list = Blocklist.new(each(0, 1, 300))
   expect list.size == 0 and not list.is_blocked(0)
@@ -424,135 +427,6 @@ test "each refusal of a numbered batch reads as a sentence" {
     == "the list would be left with the checksum (2, 7), which isn't the issuer's"
 }
 
-test "a full list of a million notices that a batch has lost its last change" {
-  before = Checksum { count: 1_000_000, sum: 4049062294879146172 }
-  after = Checksum { count: 1_000_000, sum: 8180135763216047780 }
-  var list = Blocklist.restore(tens_from_0(1_000_000), 1_000_000, 7, before)
-  changes = swaps_in_a_million()
-  expect list.apply_numbered(numbered(7, 8, changes[..changes.size - 1], after)) fails Mismatch {
-    checksum: Checksum { count: 999_999, sum: 3079645683556910357 },
-  }
-
-  expect list.tokens() == tens_from_0(1_000_000) and list.edition == 7 and list.checksum() == before
-  expect list.apply_numbered(numbered(7, 8, changes, after))
-    == Summary { added: 100_000, removed: 100_000, moved: 100_000 }
-  expect list.edition == 8 and model.checksum_of(list.tokens()) == after
-}
-
-test "a small numbered batch does little work, however long the list is" {
-  size = 1_000_000
-  token = Token(10 * each(0, size / 2, size - 2))
-  moved = tasks.isolated(tasks.Limits { cpu: :total(5s) }, () => {
-    var list = Blocklist.from_storage(tens_from_0(size), size), total = 0
-    (out, back) = (
-      [Change.remove_range(token, token + 5), :add(token + 15)],
-      [Change.add(token), :remove(token + 15)],
-    )
-    home = list.checksum()
-    _ = list.apply(out)
-    away = list.checksum()
-    for night in Edition(0)..20_000 {
-      total += if night % 2 == 0 {
-        list.apply_numbered(numbered(night, night + 1, back, home)).moved
-      } else {
-        list.apply_numbered(numbered(night, night + 1, out, away)).moved
-      }
-    }
-
-    total
-  })
-
-  expect moved == 20_000
-}
-
-type Outcome = refused(Text) | repeat | applied
-
-// The ticket's eight rules, for a list that's kept the plain way.
-fn plain_outcome(
-  tokens: [Token],
-  edition: Edition,
-  capacity: Size,
-  batch: NumberedBatch,
-) -> Outcome {
-  if not (batch.to > batch.from) {
-    return :refused("{BadEditions { from: batch.from, to: batch.to }}")
-  }
-
-  _ = validate(batch.changes) catch problem { return :refused("{problem}") }
-  if batch.to < edition { return :refused("{Old { edition }}") }
-  if batch.to == edition {
-    now = model.checksum_of(tokens)
-    return if batch.checksum == now { :repeat } else { :refused("{Mismatch { checksum: now }}") }
-  }
-
-  if batch.from != edition { return :refused("{Gap { edition }}") }
-  after = model.updated(tokens, batch.changes)
-  if after.size > capacity {
-    return :refused("{WouldNotFit { needed: after.size, capacity }}")
-  }
-
-  then = model.checksum_of(after)
-  if batch.checksum == then { :applied } else { :refused("{Mismatch { checksum: then }}") }
-}
-
-// Sends a list a batch, and checks all that comes of it against the plain version.
-fn check_numbered(edit list: Blocklist, batch: NumberedBatch) {
-  var plain = copy list, edition = list.edition
-  match plain_outcome(list.tokens(), edition, list.capacity(), batch) {
-    :refused(why) => {
-      var said = ""
-      _ = list.apply_numbered(batch) catch refusal { said = "{refusal}" }
-      expect said == why and list.slots.tokens == plain.slots.tokens
-    }
-    :repeat =>
-      expect list.apply_numbered(batch) == Summary {} and list.slots.tokens == plain.slots.tokens
-    :applied => {
-      after = model.updated(list.tokens(), batch.changes)
-      expect list.apply_numbered(batch) == plain.apply(batch.changes)
-      expect list.tokens() == after and after.all(token => list.is_blocked(token))
-      edition = batch.to
-    }
-  }
-
-  expect list.edition == edition and list.checksum() == model.checksum_of(list.tokens())
-}
-
-test "a numbered batch agrees with the plain version, for every mix of faults" {
-  editions: List<Edition> = [0, 2, 3, 4, 1 << 63, u64.max_value()]
-  batches: List<List<Change>> = [[], [:add(40)], [:add(40), :add(50)], [:add(50), :add(40)]]
-  (edition, changes) = (each(editions), each(batches))
-  for from in editions {
-    for to in editions {
-      for checksum in [
-        of_10_20_30,
-        of_10_30,
-        model.checksum_of(model.updated([10, 20, 30], changes)),
-      ] {
-        var list = Blocklist.restore([10, 20, 30, 0], 3, edition, of_10_20_30)
-        check_numbered(edit list, numbered(from, to, changes, checksum))
-      }
-    }
-  }
-}
-
-test "numbered batches agree with the plain version, though some lose a change on the way" (
-  seed: u64,
-) {
-  set_time_limit(120s)
-  var rng = random.new(seed)
-  (limit, percent) = (1 << rng.between(3, 9), rng.below(101))
-  tokens = model.random_tokens(edit rng, limit, percent)
-  var list = Blocklist.from_storage(tokens + List.filled(rng.below(limit), Token(0)), tokens.size)
-  for _ in 0..4 {
-    var changes = model.random_batch(edit rng, limit)
-    issuers = model.checksum_of(model.updated(list.tokens(), changes))
-    if changes.size > 0 and rng.below(3) == 0 { _ = changes.remove(rng.below(changes.size)) }
-    batch = numbered(list.edition, list.edition + Edition(rng.between(1, 3)), changes, issuers)
-    check_numbered(edit list, batch)
-    check_numbered(edit list, batch)
-  }
-}
-
 test "a repair for the list's own edition is applied, and can be sent again" {
   var list = third_edition()
   repair = repair_for(3, [:remove(20), :add(25), :add(40)], of_10_25_30_40)
@@ -618,108 +492,6 @@ test "a repair is only refused as old if nothing else is wrong with it" {
   expect list.apply_repair(repair_for(2, [:add(5), :add(6)], of_10_30)) fails WouldNotFit { .. }
   expect list.apply_repair(repair_for(2, [], of_10_30)) fails Mismatch { checksum: of_10_20_30 }
   expect_third_edition(list)
-}
-
-test "a full list of a million notices that a repair has lost its last change" {
-  before = Checksum { count: 1_000_000, sum: 4049062294879146172 }
-  after = Checksum { count: 1_000_000, sum: 8180135763216047780 }
-  var list = Blocklist.restore(tens_from_0(1_000_000), 1_000_000, 7, before)
-  changes = swaps_in_a_million()
-  expect list.apply_repair(repair_for(7, changes[..changes.size - 1], after)) fails Mismatch {
-    checksum: Checksum { count: 999_999, sum: 3079645683556910357 },
-  }
-
-  expect list.tokens() == tens_from_0(1_000_000) and list.edition == 7 and list.checksum() == before
-  expect list.apply_repair(repair_for(7, changes, after))
-    == Summary { added: 100_000, removed: 100_000, moved: 100_000 }
-  expect list.edition == 7 and model.checksum_of(list.tokens()) == after
-}
-
-// Why a list that's kept the plain way would refuse a repair.
-fn plain_refusal(tokens: [Token], edition: Edition, capacity: Size, repair: Repair) -> Text? {
-  _ = validate(repair.changes) catch problem { return "{problem}" }
-  after = model.updated(tokens, repair.changes)
-  if after.size > capacity { return "{WouldNotFit { needed: after.size, capacity }}" }
-  then = model.checksum_of(after)
-  if repair.checksum != then { return "{Mismatch { checksum: then }}" }
-  if repair.edition >= edition { none } else { "{Old { edition }}" }
-}
-
-// Sends a list a repair, and checks all that comes of it against the plain version.
-fn check_repair(edit list: Blocklist, repair: Repair) {
-  var plain = copy list, edition = list.edition
-  if plain_refusal(list.tokens(), edition, list.capacity(), repair) is some(why) {
-    var said = ""
-    _ = list.apply_repair(repair) catch refusal { said = "{refusal}" }
-    expect said == why
-  } else {
-    after = model.updated(list.tokens(), repair.changes)
-    expect list.apply_repair(repair) == plain.apply(repair.changes)
-    expect list.tokens() == after and after.all(token => list.is_blocked(token))
-    edition = repair.edition
-  }
-
-  expect list.slots.tokens == plain.slots.tokens and list.size == plain.size
-  expect list.edition == edition and list.checksum() == model.checksum_of(list.tokens())
-}
-
-test "a repair agrees with the plain version, for every mix of faults" {
-  editions: List<Edition> = [0, 2, 3, 4, 1 << 63, u64.max_value()]
-  batches: List<List<Change>> = [
-    [],
-    [:add(40)],
-    [:add(7046029254386353131)],  // Its scramble is 0.
-    [:remove_range(0, u64.max_value())],
-    [:add(40), :add(50)],
-    [:add(50), :add(40)],
-    [:remove_range(30, 10)],
-  ]
-
-  (edition, changes) = (each(editions), each(batches))
-  right = model.checksum_of(model.updated([10, 20, 30], changes))
-  for to in editions {
-    for checksum in [right, of_10_20_30, of_10_30, Checksum { ..right, count: Int.min_value() }] {
-      var list = Blocklist.restore([10, 20, 30, 0], 3, edition, of_10_20_30)
-      check_repair(edit list, repair_for(to, changes, checksum))
-    }
-  }
-}
-
-test "repairs agree with the plain version, though some lose a change or come late" (seed: u64) {
-  set_time_limit(120s)
-  var rng = random.new(seed)
-  (limit, percent) = (1 << rng.between(3, 9), rng.below(101))
-  tokens = model.random_tokens(edit rng, limit, percent)
-  var list = Blocklist.from_storage(tokens + List.filled(rng.below(limit), Token(0)), tokens.size)
-  for night in 0..4 {
-    var changes = model.random_batch(edit rng, limit)
-    issuers = model.checksum_of(model.updated(list.tokens(), changes))
-    if changes.size > 0 and rng.below(3) == 0 { _ = changes.remove(rng.below(changes.size)) }
-    repair = repair_for(Edition(night + rng.below(4)), changes, issuers)
-    check_repair(edit list, repair)
-    check_repair(edit list, repair)
-  }
-}
-
-test "a small repair does little work, however long the list is" {
-  size = 1_000_000
-  token = Token(10 * each(0, size / 2, size - 2))
-  moved = tasks.isolated(tasks.Limits { cpu: :total(5s) }, () => {
-    var list = Blocklist.from_storage(tens_from_0(size), size), total = 0
-    out = [Change.remove_range(token, token + 5), :add(token + 15)]
-    back = [Change.add(token), :remove(token + 15)]
-    home = list.checksum()
-    _ = list.apply(out)
-    away = list.checksum()
-    for _ in 0..10_000 {
-      total += list.apply_repair(repair_for(0, back, home)).moved
-      total += list.apply_repair(repair_for(0, out, away)).moved
-    }
-
-    total
-  })
-
-  expect moved == 20_000
 }
 
 // The package can't tell these messages from true ones, so README.md has the caller check them.

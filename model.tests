@@ -1,7 +1,7 @@
 // A plain version of an update, written from the spec's words, and ways to make up its inputs.
 
 import random
-import ./batch { Change, Token }
+import ./batch { Change, Malformed, Token }
 import ./checksum { Checksum }
 
 // Applies the changes one at a time, to a copy.
@@ -16,6 +16,16 @@ pub fn updated(tokens: [Token], batch: [Change]) -> List<Token> {
   }
 
   blocked.keys().sorted()
+}
+
+// What's wrong with the first bad change, if the batch has one.
+pub fn first_problem(batch: [Change]) -> Malformed? {
+  for index, change in batch {
+    if change is :remove_range(first, last) and first > last { return :reversed_range(index) }
+    if index > 0 and change.first() <= batch[index - 1].last() { return :out_of_order(index) }
+  }
+
+  none
 }
 
 // Goes over all of the tokens, and scrambles each by the issuer's recipe.
