@@ -7,9 +7,11 @@
 // vector_code.sh runs it again on the real instructions.
 
 import blocklist {
-  Blocklist, Change, Checksum, Mismatch, NumberedBatch, Repair, Summary, Token, WouldNotFit,
+  Blocklist, Change, Checksum, Edition, Mismatch, NumberedBatch, Repair, Summary, Token,
+  WouldNotFit,
 }
 import random
+import ../tests/message { Message }
 
 const list_size = 10_000_000
 
@@ -101,58 +103,36 @@ fn run_night(name: Str, tokens: [Token], batch: [Change]) {
   check(list.checksum() == issuers, "the checksum after {name}")
   check(list.range_checksum(0, u64.max_value()) == issuers, "the widest range after {name}")
   night = NumberedBatch { from: 7, to: 8, changes: batch, checksum: issuers }
-  numbered = run_numbered(name, tokens, night, expected, summary)
+  numbered = run_message("{name}, numbered", tokens, 7, :numbered(night), expected, summary)
   repair = Repair { edition: 8, changes: batch, checksum: issuers }
-  repaired = run_repair(name, tokens, repair, expected, summary)
+  repaired = run_message("{name}, as a repair", tokens, 0, :repair(repair), expected, summary)
   Console.print("{name}: {end - middle} to move {summary.moved}, plain {middle - start}")
   Console.print("  numbered {numbered}, as a repair {repaired}")
 }
 
-// Sends a batch without its last change, and then whole. Returns how long the second took.
-fn run_numbered(
+// Sends a list at `edition` a message without its last change, and then whole. Returns how long the
+// second took.
+fn run_message(
   name: Str,
   tokens: [Token],
-  batch: NumberedBatch,
+  edition: Edition,
+  message: Message,
   expected: [Token],
   summary: Summary,
 ) -> Duration {
-  var list = Blocklist.restore(copy tokens, tokens.size, batch.from, plain_checksum(tokens))
-  cut_short = NumberedBatch { ..batch, changes: batch.changes[..batch.changes.size - 1] }
-  _ = list.apply_numbered(cut_short) catch refusal {
+  var list = Blocklist.restore(copy tokens, tokens.size, edition, plain_checksum(tokens))
+  _ = message.cut_short().send_to(edit list) catch refusal {
     check(refusal is Mismatch(_) | WouldNotFit(_), "the refusal of {name}, cut short")
   }
 
-  check(list.tokens() == tokens and list.edition == batch.from, "{name}, cut short")
+  check(list.tokens() == tokens and list.edition == edition, "{name}, cut short")
   start = Clock.monotonic()
-  reported = list.apply_numbered(batch)
+  reported = message.send_to(edit list)
   elapsed = Clock.monotonic() - start
 
-  check(reported == summary and list.tokens() == expected, "{name}, numbered")
-  check(list.edition == batch.to and list.checksum() == batch.checksum, "the edition after {name}")
-  elapsed
-}
-
-// Does the same with a repair, for a list at edition 0.
-fn run_repair(
-  name: Str,
-  tokens: [Token],
-  repair: Repair,
-  expected: [Token],
-  summary: Summary,
-) -> Duration {
-  var list = Blocklist.from_storage(copy tokens, tokens.size)
-  cut_short = Repair { ..repair, changes: repair.changes[..repair.changes.size - 1] }
-  _ = list.apply_repair(cut_short) catch refusal {
-    check(refusal is Mismatch(_) | WouldNotFit(_), "the refusal of {name}, as a repair cut short")
-  }
-
-  check(list.tokens() == tokens and list.edition == 0, "{name}, as a repair cut short")
-  start = Clock.monotonic()
-  reported = list.apply_repair(repair)
-  elapsed = Clock.monotonic() - start
-
-  check(reported == summary and list.tokens() == expected, "{name}, as a repair")
-  check(list.edition == repair.edition and list.checksum() == repair.checksum, "{name}, repaired")
+  check(reported == summary and list.tokens() == expected, name)
+  check(list.edition == message.edition(), "the edition after {name}")
+  check(list.checksum() == message.checksum(), "the checksum after {name}")
   elapsed
 }
 

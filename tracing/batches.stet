@@ -1,8 +1,9 @@
 // Applies batches while test/stores.sh traces its memory. The lines that it prints land in the same
 // stream as the trace, and tell check.stet what to look for.
 
-import blocklist { Blocklist, Change, NumberedBatch, Repair, Token }
+import blocklist { Blocklist, Change, Checksum, NumberedBatch, Repair, Token }
 import random
+import ../tests/message { Message }
 import ./check { reads_of_first, reads_of_second }
 
 // The line has to be short, or it may be written in pieces with some of the trace between them.
@@ -49,16 +50,17 @@ fn watch_batch(name: Str, edit list: Blocklist, batch: [Change]) {
   expect_stores(before, list.tokens())
 }
 
-fn watch_numbered(name: Str, edit list: Blocklist, batch: NumberedBatch, is_accepted: Bool) {
+// A message that's refused should store nothing, whatever it leaves in the list.
+fn watch_message(name: Str, edit list: Blocklist, message: Message, is_accepted: Bool) {
   before = copy list.tokens()
   announce("start {name}")
   var was_accepted = true
-  _ = list.apply_numbered(batch) catch _ { was_accepted = false }
+  _ = message.send_to(edit list) catch _ { was_accepted = false }
   if was_accepted != is_accepted { panic("{name} had the wrong outcome") }
   expect_stores(before, if is_accepted { list.tokens() } else { before })
 }
 
-// The ticket's changes for a million tokens, on a shorter list.
+// Removes every tenth token, and adds one just above the token after it, which then has to move.
 fn swaps(size: Size) -> List<Change> {
   var changes = List<Change>()
   for k in 1..size / 10 {
@@ -68,63 +70,52 @@ fn swaps(size: Size) -> List<Change> {
   changes
 }
 
-// Those as a numbered batch, and each way of turning it down.
+// A full list at edition 7, and the checksum that these changes should leave it with.
+fn seventh_edition(size: Size, changes: [Change]) -> (Blocklist, Checksum) {
+  var issuers = Blocklist.from_storage(tens_from_10(size), size)
+  list = Blocklist.restore(tens_from_10(size), size, 7, issuers.checksum())
+  _ = issuers.apply(changes)
+  (list, issuers.checksum())
+}
+
+// The swaps as a numbered batch, and each way of turning it down.
 fn watch_numbered_night(size: Size) {
   changes = swaps(size)
-  var issuers = Blocklist.from_storage(tens_from_10(size), size)
-  var list = Blocklist.restore(tens_from_10(size), size, 7, issuers.checksum())
-  _ = issuers.apply(changes)
-  batch = NumberedBatch { from: 7, to: 8, changes, checksum: issuers.checksum() }
-
+  var (list, checksum) = seventh_edition(size, changes)
+  batch = NumberedBatch { from: 7, to: 8, changes, checksum }
   point_out(list.tokens(), list.capacity())
-  watch_numbered("bad editions", edit list, NumberedBatch { ..batch, to: 7 }, false)
-  watch_numbered("an old batch", edit list, NumberedBatch { ..batch, from: 5, to: 6 }, false)
-  watch_numbered("a gap", edit list, NumberedBatch { ..batch, from: 6 }, false)
-  watch_numbered("a wrong repeat", edit list, NumberedBatch { ..batch, from: 6, to: 7 }, false)
-  watch_numbered(
-    "a lost removal",
-    edit list,
-    NumberedBatch { ..batch, changes: changes[1..] },
-    false,
-  )
-  cut_short = NumberedBatch { ..batch, changes: changes[..changes.size - 1] }
-  watch_numbered("a lost addition", edit list, cut_short, false)
-  watch_numbered("a numbered batch", edit list, batch, true)
-  watch_numbered("its repeat", edit list, batch, true)
-  watch_numbered(
-    "no changes",
-    edit list,
-    NumberedBatch { ..batch, from: 8, to: 9, changes: [] },
-    true,
-  )
+  for (name, sent, is_accepted) in [
+    ("bad editions", NumberedBatch { ..batch, to: 7 }, false),
+    ("an old batch", NumberedBatch { ..batch, from: 5, to: 6 }, false),
+    ("a gap", NumberedBatch { ..batch, from: 6 }, false),
+    ("a wrong repeat", NumberedBatch { ..batch, from: 6, to: 7 }, false),
+    ("a lost removal", NumberedBatch { ..batch, changes: changes[1..] }, false),
+    ("a lost addition", NumberedBatch { ..batch, changes: changes[..changes.size - 1] }, false),
+    ("a numbered batch", batch, true),
+    ("its repeat", batch, true),
+    ("no changes", NumberedBatch { ..batch, from: 8, to: 9, changes: [] }, true),
+  ] {
+    watch_message(name, edit list, :numbered(sent), is_accepted)
+  }
 }
 
-fn watch_repair(name: Str, edit list: Blocklist, repair: Repair, is_accepted: Bool) {
-  before = copy list.tokens()
-  announce("start {name}")
-  var was_accepted = true
-  _ = list.apply_repair(repair) catch _ { was_accepted = false }
-  if was_accepted != is_accepted { panic("{name} had the wrong outcome") }
-  expect_stores(before, if is_accepted { list.tokens() } else { before })
-}
-
-// The same changes as a repair, and each way of turning that down.
+// The swaps as a repair, and each way of turning it down.
 fn watch_repairs(size: Size) {
   changes = swaps(size)
-  var issuers = Blocklist.from_storage(tens_from_10(size), size)
-  var list = Blocklist.restore(tens_from_10(size), size, 7, issuers.checksum())
-  _ = issuers.apply(changes)
-  repair = Repair { edition: 7, changes, checksum: issuers.checksum() }
-
-  point_out(list.tokens(), list.capacity())
   backward = changes.reversed()
-  watch_repair("a malformed repair", edit list, Repair { ..repair, changes: backward }, false)
-  watch_repair("a repair too large", edit list, Repair { ..repair, changes: changes[1..] }, false)
-  cut_short = Repair { ..repair, changes: changes[..changes.size - 1] }
-  watch_repair("a repair cut short", edit list, cut_short, false)
-  watch_repair("an old repair", edit list, Repair { ..repair, edition: 6 }, false)
-  watch_repair("a repair", edit list, repair, true)
-  watch_repair("the repair again", edit list, repair, true)
+  var (list, checksum) = seventh_edition(size, changes)
+  repair = Repair { edition: 7, changes, checksum }
+  point_out(list.tokens(), list.capacity())
+  for (name, sent, is_accepted) in [
+    ("a malformed repair", Repair { ..repair, changes: backward }, false),
+    ("a repair too large", Repair { ..repair, changes: changes[1..] }, false),
+    ("a repair cut short", Repair { ..repair, changes: changes[..changes.size - 1] }, false),
+    ("an old repair", Repair { ..repair, edition: 6 }, false),
+    ("a repair", repair, true),
+    ("the repair again", repair, true),
+  ] {
+    watch_message(name, edit list, :repair(sent), is_accepted)
+  }
 }
 
 fn watch_twice(name: Str, size: Size, spare: Size, batch: [Change]) {
