@@ -183,7 +183,12 @@ To mend damaged tokens with a small repair, and not fetch the whole list, start 
 ```stet
 import cards/blocklist { Blocklist, Checksum, Edition, Repair, Token }
 
-fn start_up(take storage: List<Token>, count: Int, edition: Edition, saved: Checksum) -> Blocklist {
+fn start_up(
+  take storage: List<Token>,
+  count: Int,
+  edition: Edition,
+  saved: Checksum,
+) -> Blocklist {
   var list = Blocklist.from_storage(storage, count)
   if list.checksum() == saved { list.correct_edition(edition) }
   list

@@ -6,6 +6,7 @@ import ./blocklist {
 }
 import ./damage { one_wrong_token_is_noticed }
 import ./order { is_rising }
+import ./recipes/startup { start_up }
 import ./update { repeat_changes_nothing, updated }
 
 // Nothing that a terminal reads from outside can stop it. `must not panic` doesn't say that, since
@@ -127,8 +128,8 @@ pub fn correct_then_apply(edit list: Blocklist, night: NumberedBatch) -> Bool {
 }
 
 // A terminal that starts up from one load keeps its tokens and its spare slots, damaged or not. It
-// can tell damage by the checksum, and only then loses its edition. README.md shows the same steps.
-pub fn start_up(
+// can tell damage by the checksum, and only then loses its edition.
+pub fn start_up_by_recipe(
   take storage: List<Token>,
   count: Int,
   edition: Edition,
@@ -147,9 +148,7 @@ pub fn start_up(
 
   claim never panics
 
-  var list = Blocklist.from_storage(storage, count)
-  if list.checksum() == saved { list.correct_edition(edition) }
-  list
+  start_up(storage, count, edition, saved)
 }
 
 // A saved list is never restored with one of its tokens changed, whatever it was changed to.

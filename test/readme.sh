@@ -21,3 +21,12 @@ for section in "A repair" "Correcting an edition" "Keeping damaged tokens"; do
   "$folder/example" >"$folder/printed"
   block "$section" text | diff - "$folder/printed"
 done
+
+# The recipe that README.md gives has to be the one that's proved and tested.
+recipe() {
+  sed -n 's/^pub //; /^fn start_up(/,/^}/p' "$package/$1"
+}
+
+recipe recipes/startup.stet >"$folder/recipe"
+test -s "$folder/recipe"
+recipe README.md | diff "$folder/recipe" -

@@ -3,6 +3,7 @@
 
 import blocklist { Blocklist, Checksum, Edition, Summary, Token }
 import tasks
+import ../recipes/startup { start_up }
 
 const list_size = 10_000_000
 const capacity = 10_020_000
@@ -44,18 +45,17 @@ fn correct_in_field() {
 }
 
 // `sixth` is what has become of the token 50.
-fn start_up(sixth: Token, expected_edition: Edition, expected_checksum: Checksum) {
+fn start_up_with(sixth: Token, expected_edition: Edition, expected_checksum: Checksum) {
   var storage = load()
   storage[5] = sixth
-  var list = Blocklist.from_storage(storage, list_size)
-  if list.checksum() == saved { list.correct_edition(4) }
+  var list = start_up(storage, list_size, 4, saved)
   check_recovered(edit list, expected_edition, expected_checksum)
 }
 
 fn main() {
   tasks.isolated(limits, () => correct_in_variable())
   tasks.isolated(limits, () => correct_in_field())
-  tasks.isolated(limits, () => start_up(50, 4, saved))
+  tasks.isolated(limits, () => start_up_with(50, 4, saved))
   damaged = Checksum { count: list_size, sum: 11660025603997736592 }
-  tasks.isolated(limits, () => start_up(51, 0, damaged))
+  tasks.isolated(limits, () => start_up_with(51, 0, damaged))
 }

@@ -1,6 +1,10 @@
+// Starting up by README.md's recipe, which keeps tokens that are damaged.
+
+import blocklist { BadCount, Checksum, Repair, Summary, Token, Unsorted }
 import tasks
-import ./model
-import ./samples { of_10_20_30, tens_from_0 }
+import ../model
+import ../recipes/startup { start_up }
+import ../samples { of_10_20_30, tens_from_0 }
 
 test "tokens that have the saved checksum start up at the saved edition" {
   list = start_up([10, 20, 30, 0], 3, 3, of_10_20_30)
