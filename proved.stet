@@ -1,4 +1,6 @@
-// Rules about several calls, which are here only to be proved. Other programs can't import them.
+// Rules about several calls, in four groups: repeats, late messages, damage and recovery, and never
+// stopping. These functions are here only to be proved. Nothing runs them, and other programs can't
+// import them.
 
 import ./batch { is_well_formed }
 import ./blocklist {
@@ -9,37 +11,9 @@ import ./order { is_rising }
 import ./recipes/startup { start_up }
 import ./update { repeat_changes_nothing, updated }
 
-// Nothing that a terminal reads from outside can stop it. `must not panic` doesn't say that, since
-// it leaves a `require` or a ranged parameter for the importer to meet.
-pub fn run_terminal(take storage: List<Token>, count: Int, batch: [Change], card: Token) -> Bool {
-  claim never panics
+// ---- Repeats ----
 
-  var list = Blocklist.from_storage(storage, count) catch _ { Blocklist.new(0) }
-  _ = list.apply(batch) catch _ {}
-  list.is_blocked(card)
-}
-
-// Nor can any edition, checksum, repair or range.
-pub fn run_numbered_terminal(
-  take storage: List<Token>,
-  count: Int,
-  edition: Edition,
-  saved: Checksum,
-  batch: NumberedBatch,
-  repair: Repair,
-  first: Token,
-  last: Token,
-) -> Bool {
-  claim never panics
-
-  var list = Blocklist.restore(storage, count, edition, saved) catch _ { Blocklist.new(0) }
-  _ = list.apply_numbered(batch) catch _ {}
-  _ = list.apply_repair(repair) catch _ {}
-  part = list.range_checksum(first, last) catch _ { return false }
-  part == list.checksum()
-}
-
-// A batch that has been accepted is accepted again, and then writes nothing and reports nothing.
+// A plain batch that has been accepted is accepted again, and then writes and reports nothing.
 pub fn apply_twice(edit list: Blocklist, batch: [Change]) -> ProofOnly<Bool> {
   claim result
 
@@ -51,7 +25,7 @@ pub fn apply_twice(edit list: Blocklist, batch: [Change]) -> ProofOnly<Bool> {
   proof_only(identical(list, once) and summary == Summary {})
 }
 
-// So is a numbered one.
+// A numbered batch that has been accepted is accepted again, and then writes and reports nothing.
 pub fn apply_numbered_twice(edit list: Blocklist, batch: NumberedBatch) -> ProofOnly<Bool> {
   claim result
 
@@ -61,7 +35,8 @@ pub fn apply_numbered_twice(edit list: Blocklist, batch: NumberedBatch) -> Proof
   proof_only(identical(list, once) and summary == Summary {})
 }
 
-// And so is a repair, though its changes are gone through again.
+// A repair that has been accepted is accepted again, and then writes and reports nothing, though
+// its changes are gone through again.
 pub fn apply_repair_twice(edit list: Blocklist, repair: Repair) -> ProofOnly<Bool> {
   claim result
 
@@ -72,6 +47,8 @@ pub fn apply_repair_twice(edit list: Blocklist, repair: Repair) -> ProofOnly<Boo
   summary = list.apply_repair(repair) catch _ { return proof_only(false) }
   proof_only(identical(list, once) and summary == Summary {})
 }
+
+// ---- Late messages ----
 
 // A numbered batch that's sent again can't unblock a card that was stolen since, whether the card
 // was blocked by a plain batch, a numbered one or a repair.
@@ -94,7 +71,7 @@ pub fn send_again(
   list.is_blocked(card) == was_blocked
 }
 
-// Nor can a repair that comes after a later night's batch has been accepted.
+// A repair can't block or unblock a card if it comes after a later night's batch has been accepted.
 pub fn repair_late(
   edit list: Blocklist,
   later: NumberedBatch,
@@ -110,24 +87,21 @@ pub fn repair_late(
   list.is_blocked(card) == was_blocked
 }
 
-// However wrong a list's edition was, once it's corrected the next night gets in, even if it needs
-// every spare slot. None of that takes any memory.
-pub fn correct_then_apply(edit list: Blocklist, night: NumberedBatch) -> Bool {
-  spec after = updated((old list).tokens(), night.changes)
-  spec is_sound = night.from < night.to and is_well_formed(night.changes)
-  claim if is_sound and after.size <= (old list).capacity() and night.checksum.is_of(after) {
-    result and list.tokens() == after
-  }
+// ---- Damage and recovery ----
 
-  claim never panics
-  claim never allocates
+// A saved list is never restored with one of its tokens changed, whatever it was changed to.
+pub fn restore_with_wrong_token(list: Blocklist, slot: Size, wrong: Token) -> Bool {
+  require slot < list.size, wrong != list.tokens()[slot]
+  claim not result
 
-  list.correct_edition(night.from)
-  _ = list.apply_numbered(night) catch _ { return false }
+  var storage = copy list.tokens()
+  storage[slot] = wrong
+  proof one_wrong_token_is_noticed(list.tokens(), slot, wrong, list.checksum())
+  _ = Blocklist.restore(storage, list.size, list.edition, list.checksum()) catch _ { return false }
   true
 }
 
-// A terminal that starts up from one load keeps its tokens and its spare slots, damaged or not. It
+// A terminal that starts up by the recipe keeps its tokens and its spare slots, damaged or not. It
 // can tell damage by the checksum, and only then loses its edition.
 pub fn start_up_by_recipe(
   take storage: List<Token>,
@@ -151,14 +125,53 @@ pub fn start_up_by_recipe(
   start_up(storage, count, edition, saved)
 }
 
-// A saved list is never restored with one of its tokens changed, whatever it was changed to.
-pub fn restore_with_wrong_token(list: Blocklist, slot: Size, wrong: Token) -> Bool {
-  require slot < list.size, wrong != list.tokens()[slot]
-  claim not result
+// However wrong a list's edition was, once it's corrected the next night gets in, even if it needs
+// every spare slot. None of that takes any memory.
+pub fn correct_then_apply(edit list: Blocklist, night: NumberedBatch) -> Bool {
+  spec after = updated((old list).tokens(), night.changes)
+  spec is_sound = night.from < night.to and is_well_formed(night.changes)
+  claim if is_sound and after.size <= (old list).capacity() and night.checksum.is_of(after) {
+    result and list.tokens() == after
+  }
 
-  var storage = copy list.tokens()
-  storage[slot] = wrong
-  proof one_wrong_token_is_noticed(list.tokens(), slot, wrong, list.checksum())
-  _ = Blocklist.restore(storage, list.size, list.edition, list.checksum()) catch _ { return false }
+  claim never panics
+  claim never allocates
+
+  list.correct_edition(night.from)
+  _ = list.apply_numbered(night) catch _ { return false }
   true
+}
+
+// ---- Never stopping ----
+
+// `must not panic` doesn't give these rules, since it leaves a `require` or a ranged parameter for
+// the importer to meet.
+
+// No saved storage, count, plain batch or card can stop a terminal.
+pub fn run_terminal(take storage: List<Token>, count: Int, batch: [Change], card: Token) -> Bool {
+  claim never panics
+
+  var list = Blocklist.from_storage(storage, count) catch _ { Blocklist.new(0) }
+  _ = list.apply(batch) catch _ {}
+  list.is_blocked(card)
+}
+
+// No saved edition or checksum, numbered batch, repair or range can stop a terminal.
+pub fn run_numbered_terminal(
+  take storage: List<Token>,
+  count: Int,
+  edition: Edition,
+  saved: Checksum,
+  batch: NumberedBatch,
+  repair: Repair,
+  first: Token,
+  last: Token,
+) -> Bool {
+  claim never panics
+
+  var list = Blocklist.restore(storage, count, edition, saved) catch _ { Blocklist.new(0) }
+  _ = list.apply_numbered(batch) catch _ {}
+  _ = list.apply_repair(repair) catch _ {}
+  part = list.range_checksum(first, last) catch _ { return false }
+  part == list.checksum()
 }
