@@ -1,8 +1,10 @@
 // Recovering from a wrong edition.
 
-import blocklist { Blocklist, Checksum, Edition, Old, Summary, all_slots }
+import blocklist { Blocklist, Checksum, Edition, Gap, Mismatch, Old, Summary, all_slots }
 import tasks
-import ../samples { numbered, of_10_20_30, of_10_20_30_40, repair_for, tens_from_0, third_edition }
+import ../samples {
+  numbered, of_10_20_30, of_10_20_30_40, of_10_30, repair_for, tens_from_0, third_edition,
+}
 
 test "a wrong edition shuts out the next night, until it's corrected" {
   var list = third_edition()
@@ -38,6 +40,22 @@ test "a repair is judged by the corrected edition" {
 
   list.correct_edition(2)
   expect list.apply_repair(repair) == Summary {} and list.edition == 8
+}
+
+test "a late batch is judged by the corrected edition, and gets in if that's the one it's from" {
+  var list = third_edition()
+  late = numbered(1, 2, [:remove(20)], of_10_30)
+  list.correct_edition(0)
+  expect list.apply_numbered(late) fails Gap { edition: 0 }
+
+  list = third_edition()
+  list.correct_edition(2)
+  expect list.apply_numbered(late) fails Mismatch { checksum: of_10_20_30 }
+
+  list = third_edition()
+  list.correct_edition(1)
+  expect list.apply_numbered(late) == Summary { added: 0, removed: 1, moved: 1 }
+  expect list.tokens() == [10, 30] and list.edition == 2
 }
 
 test "correcting an edition needs no room for a second copy" {

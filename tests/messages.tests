@@ -7,7 +7,10 @@ import blocklist {
 import random
 import tasks
 import ../model
-import ../samples { numbered, of_10_20_30, of_10_30, repair_for, swaps_in_a_million, tens_from_0 }
+import ../samples {
+  expect_third_edition, numbered, of_10_20_30, of_10_30, repair_for, swaps_in_a_million,
+  tens_from_0, third_edition,
+}
 import ./message { Message }
 
 type Outcome = refused(Text) | repeat | applied
@@ -164,6 +167,17 @@ fn earliest(kind: Kind, edition: Edition, changes: [Change], checksum: Checksum)
     :numbered => :numbered(numbered(edition, edition + 1, changes, checksum))
     :repair => :repair(repair_for(edition, changes, checksum))
   }
+}
+
+test "every kind of batch refuses a range that's both reversed and out of order as reversed" {
+  var list = third_edition()
+  changes: List<Change> = [:add(25), :remove_range(15, 5)]
+  expect list.apply(changes) fails :reversed_range(1)
+  expect_third_edition(list)
+
+  message = earliest(each(Kind.all), 3, changes, of_10_20_30)
+  expect message.send_to(edit list) fails :reversed_range(1)
+  expect_third_edition(list)
 }
 
 test "a full list of a million notices that a numbered batch or a repair has lost its last change" {

@@ -2,7 +2,7 @@
 
 import blocklist {
   BadEditions, Blocklist, Change, Checksum, Edition, Gap, Mismatch, Old, ReversedRange, Summary,
-  WouldNotFit,
+  Token, WouldNotFit,
 }
 import ../model
 import ../samples { expect_third_edition, numbered, of_10_20_30, of_10_30, third_edition }
@@ -36,6 +36,30 @@ test "a batch has to start from the list's edition, and may cover several nights
   expect list.apply_numbered(numbered(5, u64.max_value(), [], after)) == Summary {}
   expect list.tokens() == [5, 10, 30] and list.checksum() == after
   expect list.edition == 18446744073709551615
+}
+
+test "a numbered batch can empty a list, and the next one blocks only what it adds" {
+  var list = third_edition()
+  of_nothing = Checksum { count: 0, sum: 0 }
+  emptying = numbered(3, 4, [:remove_range(0, u64.max_value())], of_nothing)
+  expect list.apply_numbered(emptying) == Summary { added: 0, removed: 3, moved: 0 }
+  expect not [Token(0), 10, 20, 30].any(token => list.is_blocked(token))
+  expect list.capacity() == 4 and list.range_checksum(0, u64.max_value()) == of_nothing
+
+  next = numbered(4, 5, [:add(20)], Checksum { count: 1, sum: 3900778703475868044 })
+  expect list.apply_numbered(next) == Summary { added: 1, removed: 0, moved: 0 }
+  expect list.is_blocked(20) and not list.is_blocked(10) and not list.is_blocked(30)
+}
+
+test "a list and its copy don't see each other's batches" {
+  var original = third_edition(), duplicate = copy original
+  _ = original.apply_numbered(numbered(3, 4, [:remove(20)], of_10_30))
+  expect duplicate.is_blocked(20) and duplicate.capacity() == 4
+  expect_third_edition(duplicate)
+
+  _ = duplicate.apply([:add(40)])
+  expect duplicate.is_blocked(40)
+  expect original.tokens() == [10, 30] and original.edition == 4 and not original.is_blocked(40)
 }
 
 test "a batch that wouldn't give the issuer's checksum is a mismatch, unless it wouldn't fit" {

@@ -1,6 +1,6 @@
 // Plain batches, which have no editions or checksum.
 
-import blocklist { Blocklist, Summary, Token, WouldNotFit }
+import blocklist { Blocklist, Checksum, Summary, Token, WouldNotFit }
 import random
 import tasks
 import ../model
@@ -50,6 +50,19 @@ test "a plain batch leaves the edition alone" {
   var list = third_edition()
   _ = list.apply([:remove(20)])
   expect list.edition == 3 and list.checksum() == of_10_30
+}
+
+test "a list can grow into a second page of the directory, and shrink out of it again" {
+  tokens = tens_from_0(257)[1..] + [Token(0)]
+  var list = Blocklist.from_storage(tokens, 256)
+  expect list.apply([:add(5)]) == Summary { added: 1, removed: 0, moved: 256 }
+  expect list.is_blocked(5) and list.is_blocked(2550) and list.is_blocked(2560)
+  expect not list.is_blocked(2555)
+  expect list.range_checksum(2550, 2560) == Checksum { count: 2, sum: 435934326159348519 }
+
+  expect list.apply([:remove(5), :remove(2560)]) == Summary { added: 0, removed: 2, moved: 255 }
+  expect list.is_blocked(2550) and not list.is_blocked(5) and not list.is_blocked(2560)
+  expect list.range_checksum(2550, 2560) == Checksum { count: 1, sum: 8495107723764797213 }
 }
 
 // The count of writes can't see a slot being given the token that it already has, but going over
