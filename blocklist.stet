@@ -2,6 +2,8 @@
 
 pub module
 
+part refusals
+
 // A panic partway through a batch would stop the terminal with its list half merged.
 must not panic
 
@@ -51,84 +53,6 @@ pub type Blocklist {
   claim @sum == wrapped(exact_sum(@slots.tokens[..@size]))
   // A stale ruler would give the right answers, but slowly, so no other claim would notice it.
   claim @ruler == Ruler.new(@slots.keys(@size))
-
-// The saved count is more than the storage's size, or is negative.
-pub data BadCount { count: Int, storage_size: Size }
-
-pub BadCount is Shown {
-  fn text(self) -> Text {
-    "the saved count is {@count}, and it has to be from 0 to the storage's size of {@storage_size}"
-  }
-}
-
-// The token at this index isn't above the one before it.
-pub data Unsorted { index: Int }
-
-pub Unsorted is Shown {
-  fn text(self) -> Text { "the token at index {@index} isn't above the one before it" }
-}
-
-// The saved tokens have this checksum, and not the one that was saved with them.
-pub data Damaged { checksum: Checksum }
-
-pub Damaged is Shown {
-  fn text(self) -> Text {
-    "the saved tokens are damaged, as their checksum of {@checksum} isn't the one that was saved"
-  }
-}
-
-// After the batch, the list would have had `needed` tokens.
-pub data WouldNotFit { needed: Size, capacity: Size }
-
-pub WouldNotFit is Shown {
-  fn text(self) -> Text {
-    "the list would need {@needed} slots, and it has {@capacity}"
-  }
-}
-
-// A numbered batch's `to` isn't above its `from`.
-pub data BadEditions { from: Edition, to: Edition }
-
-pub BadEditions is Shown {
-  fn text(self) -> Text {
-    "the batch goes from edition {@from} to {@to}, which isn't a later one"
-  }
-}
-
-// The list is at this edition, which is past the one that the batch or repair goes to.
-pub data Old { edition: Edition }
-
-pub Old is Shown {
-  fn text(self) -> Text {
-    "the batch is older than the list, which is at edition {@edition}"
-  }
-}
-
-// The list is at this edition, and the batch was made for another.
-pub data Gap { edition: Edition }
-
-pub Gap is Shown {
-  fn text(self) -> Text {
-    "the batch doesn't start from the list's edition, which is {@edition}"
-  }
-}
-
-// The list would be left with this checksum, which isn't the issuer's. For a repeat, it's the one
-// that the list has now.
-pub data Mismatch { checksum: Checksum }
-
-pub Mismatch is Shown {
-  fn text(self) -> Text {
-    "the list would be left with the checksum {@checksum}, which isn't the issuer's"
-  }
-}
-
-// A range that was asked about has its `first` above its `last`.
-pub data ReversedRange { first: Token, last: Token }
-
-pub ReversedRange is Shown {
-  fn text(self) -> Text { "the range from {@first} to {@last} ends before it starts" }
-}
 
 // Makes an empty list. All the memory that it will ever use is allocated here.
 pub fn Blocklist.new(capacity: Size) -> Blocklist {
