@@ -72,24 +72,14 @@ pub fn Blocklist.new(capacity: Size) -> Blocklist {
 // list is at edition 0.
 pub fn Blocklist.from_storage(take storage: List<Token>, size: Int) -> Blocklist
     fails BadCount | Unsorted {
-  spec fits = 0 <= size <= (old storage).size
-  claim succeeds == (fits and is_rising((old storage)[..size]))
-  claim (fails BadCount) == not fits
-  claim if fails BadCount { count, storage_size } {
-    count == size and storage_size == (old storage).size
-  }
-
-  claim if fails Unsorted { index } {
-    0 < index < size
-      and is_rising((old storage)[..index])
-      and not is_rising((old storage)[..=index])
-  }
-
-  claim if succeeds {
-    result.tokens() == (old storage)[..size]
-      and result.capacity() == (old storage).size
-      and result.edition == 0
-  }
+  spec loaded = old storage
+  spec is_good_count = 0 <= size <= loaded.size
+  claim (fails BadCount) == not is_good_count
+  claim (fails Unsorted) == (is_good_count and not is_rising(loaded[..size]))
+  claim succeeds == (is_good_count and is_rising(loaded[..size]))
+  claim if fails BadCount(refusal) { refusal.describes(loaded, size) }
+  claim if fails Unsorted(refusal) { refusal.describes(loaded, size) }
+  claim if succeeds { result.is_made_from(loaded, size) and result.edition == 0 }
 
   if size < 0 or size > storage.size { fail BadCount { count: size, storage_size: storage.size } }
   for index in 1..size {
@@ -102,30 +92,25 @@ pub fn Blocklist.from_storage(take storage: List<Token>, size: Int) -> Blocklist
   Blocklist { slots, ruler, size, sum, edition: 0 }
 }
 
-// Does the same for a list that was saved with its edition and checksum. Once the count and order
-// have passed, the tokens have to have that checksum. A refusal doesn't give the storage back, so
-// to keep damaged tokens, use `from_storage`, compare the checksum, and then `correct_edition`.
+// Takes over storage that was saved with its edition and checksum. It's checked as `from_storage`
+// checks it, and then the tokens have to have that checksum. A refusal doesn't give the storage
+// back, so to keep damaged tokens, start up as recipes/startup.stet does.
 pub fn Blocklist.restore(
   take storage: List<Token>,
   size: Int,
   edition: Edition,
   saved: Checksum,
 ) -> Blocklist fails BadCount | Unsorted | Damaged {
-  spec slots = old storage
-  spec fits = 0 <= size <= slots.size
-  claim (fails BadCount) == not fits
-  claim (fails Unsorted) == (fits and not is_rising(slots[..size]))
-  claim succeeds == (fits and is_rising(slots[..size]) and saved.is_of(slots[..size]))
-  claim if fails BadCount { count, storage_size } { count == size and storage_size == slots.size }
-  claim if fails Unsorted { index } {
-    0 < index < size and is_rising(slots[..index]) and not is_rising(slots[..=index])
-  }
-
-  claim if fails Damaged { checksum: found } { fits and found.is_of(slots[..size]) }
+  spec loaded = old storage
+  spec is_good_count = 0 <= size <= loaded.size
+  claim (fails BadCount) == not is_good_count
+  claim (fails Unsorted) == (is_good_count and not is_rising(loaded[..size]))
+  claim succeeds == (is_good_count and is_rising(loaded[..size]) and saved.is_of(loaded[..size]))
+  claim if fails BadCount(refusal) { refusal.describes(loaded, size) }
+  claim if fails Unsorted(refusal) { refusal.describes(loaded, size) }
+  claim if fails Damaged { checksum: found } { is_good_count and found.is_of(loaded[..size]) }
   claim if succeeds {
-    result.tokens() == slots[..size]
-      and result.capacity() == slots.size
-      and result.edition == edition
+    result.is_made_from(loaded, size) and result.edition == edition
   }
 
   var list = Blocklist.from_storage(storage, size)
@@ -196,26 +181,20 @@ pub fn Blocklist.apply(edit self, changes: [Change]) -> Summary fails Malformed 
   }
 
   claim if fails { identical(self, old self) }
-
-  claim if succeeds { @tokens() == after and is_update(before, changes, @tokens()) }
-  claim if succeeds { result.describes(before, @tokens()) }
+  claim if succeeds { @is_result_of(before, changes, result) }
+  claim if succeeds { @has_only_needed_writes(old self) }
   claim @capacity() == (old self).capacity() and @edition == old @edition
 
-  // No card is unblocked by accident, none is blocked by accident, and no addition is lost.
+  // No card is unblocked by accident, none is blocked by accident, and no addition is lost. This
+  // also says that every listed card that the batch removes is unblocked, which `is_update`
+  // doesn't, since it would let an addition of the same card win. The rest is said again without
+  // `is_update`, so that a slip there can't hide these harms.
   claim if succeeds {
     (every token in before { @tokens().has(token) != removes(changes, token) })
       and (every token in @tokens() { before.has(token) or adds(changes, token) })
       and every change in changes {
         if change is :add(token) { @tokens().has(token) }
       }
-  }
-
-  // A slot is written once if it needs a different token, and otherwise never. Since that one write
-  // leaves its final token there, no survivor moves twice.
-  claim if succeeds {
-    every slot in 0..@capacity() {
-      @writes()[slot] == (old self).writes()[slot] + Int(needs_write(before, @tokens(), slot))
-    }
   }
 
   claim never panics
@@ -273,18 +252,8 @@ pub fn Blocklist.apply_numbered(edit self, batch: NumberedBatch) -> Summary
   claim if succeeds and is_repeat { result == Summary {} }
 
   // One that's applied does just what a plain batch would.
-  claim if succeeds and is_next {
-    @tokens() == after
-      and is_update(before, batch.changes, @tokens())
-      and result.describes(before, @tokens())
-  }
-
-  claim if succeeds {
-    every slot in 0..@capacity() {
-      @writes()[slot] == (old self).writes()[slot] + Int(needs_write(before, @tokens(), slot))
-    }
-  }
-
+  claim if succeeds and is_next { @is_result_of(before, batch.changes, result) }
+  claim if succeeds { @has_only_needed_writes(old self) }
   claim @capacity() == (old self).capacity()
   claim never panics
   claim never allocates
@@ -312,14 +281,14 @@ pub fn Blocklist.apply_repair(edit self, repair: Repair) -> Summary
   spec before = (old self).tokens()
   spec after = updated(before, repair.changes)
   spec edition = old @edition
-  spec is_sound = is_well_formed(repair.changes)
+  spec is_malformed = not is_well_formed(repair.changes)
   spec fits = after.size <= (old self).capacity()
-  spec is_right = is_sound and fits and repair.checksum.is_of(after)
+  spec is_right = not is_malformed and fits and repair.checksum.is_of(after)
 
   // The first rule that applies decides.
-  claim (fails Malformed) == not is_sound
-  claim (fails WouldNotFit) == (is_sound and not fits)
-  claim (fails Mismatch) == (is_sound and fits and not repair.checksum.is_of(after))
+  claim (fails Malformed) == is_malformed
+  claim (fails WouldNotFit) == (not is_malformed and not fits)
+  claim (fails Mismatch) == (not is_malformed and fits and not repair.checksum.is_of(after))
   claim succeeds == (is_right and repair.edition >= edition)
 
   // Each refusal says what the terminal needs to know. Any that the rules above leave is old.
@@ -338,18 +307,8 @@ pub fn Blocklist.apply_repair(edit self, repair: Repair) -> Summary
   }
 
   // One that's applied does just what a plain batch would.
-  claim if succeeds {
-    @tokens() == after
-      and is_update(before, repair.changes, @tokens())
-      and result.describes(before, @tokens())
-  }
-
-  claim if succeeds {
-    every slot in 0..@capacity() {
-      @writes()[slot] == (old self).writes()[slot] + Int(needs_write(before, @tokens(), slot))
-    }
-  }
-
+  claim if succeeds { @is_result_of(before, repair.changes, result) }
+  claim if succeeds { @has_only_needed_writes(old self) }
   claim @capacity() == (old self).capacity()
   claim never panics
   claim never allocates
@@ -396,4 +355,24 @@ fn Blocklist.merge_in(edit self, changes: [Change]) -> Summary {
   @size += summary.added - summary.removed
   @ruler = Ruler.new(@slots.keys(@size))
   summary
+}
+
+// The list has the storage's first `size` tokens, and all of its slots.
+spec fn Blocklist.is_made_from(self, storage: [Token], size: Int) -> Bool {
+  0 <= size <= storage.size and @tokens() == storage[..size] and @capacity() == storage.size
+}
+
+// The list is what these changes make of the tokens `before`, and the summary's counts are right.
+spec fn Blocklist.is_result_of(self, before: [Token], changes: [Change], summary: Summary) -> Bool {
+  @tokens() == updated(before, changes)
+    and is_update(before, changes, @tokens())
+    and summary.describes(before, @tokens())
+}
+
+// Since `earlier`, a slot has been written once if it needed a different token, and otherwise
+// never. That one write leaves its final token there, so no survivor has moved twice.
+spec fn Blocklist.has_only_needed_writes(self, earlier: Blocklist) -> Bool {
+  @capacity() == earlier.capacity() and every slot in 0..@capacity() {
+    @writes()[slot] == earlier.writes()[slot] + Int(needs_write(earlier.tokens(), @tokens(), slot))
+  }
 }

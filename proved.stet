@@ -22,6 +22,8 @@ pub fn apply_twice(edit list: Blocklist, batch: [Change]) -> ProofOnly<Bool> {
   spec once = list
   proof repeat_changes_nothing(before, batch)
   summary = list.apply(batch) catch _ { return proof_only(false) }
+  prove list.tokens() == once.tokens()
+  prove list.writes() == once.writes()
   proof_only(identical(list, once) and summary == Summary {})
 }
 
@@ -45,6 +47,8 @@ pub fn apply_repair_twice(edit list: Blocklist, repair: Repair) -> ProofOnly<Boo
   spec once = list
   proof repeat_changes_nothing(before, repair.changes)
   summary = list.apply_repair(repair) catch _ { return proof_only(false) }
+  prove list.tokens() == once.tokens()
+  prove list.writes() == once.writes()
   proof_only(identical(list, once) and summary == Summary {})
 }
 
@@ -109,15 +113,15 @@ pub fn start_up_by_recipe(
   edition: Edition,
   saved: Checksum,
 ) -> Blocklist fails BadCount | Unsorted {
-  spec slots = old storage
-  spec fits = 0 <= count <= slots.size
-  claim (fails BadCount) == not fits
-  claim succeeds == (fits and is_rising(slots[..count]))
+  spec loaded = old storage
+  spec is_good_count = 0 <= count <= loaded.size
+  claim (fails BadCount) == not is_good_count
+  claim succeeds == (is_good_count and is_rising(loaded[..count]))
   claim if succeeds {
-    result.tokens() == slots[..count]
-      and result.capacity() == slots.size
-      and (result.checksum() == saved) == saved.is_of(slots[..count])
-      and result.edition == if saved.is_of(slots[..count]) { edition } else { 0 }
+    result.tokens() == loaded[..count]
+      and result.capacity() == loaded.size
+      and (result.checksum() == saved) == saved.is_of(loaded[..count])
+      and result.edition == if saved.is_of(loaded[..count]) { edition } else { 0 }
   }
 
   claim never panics

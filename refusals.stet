@@ -12,11 +12,22 @@ pub BadCount is Shown {
   }
 }
 
+spec fn BadCount.describes(self, storage: [Token], count: Int) -> Bool {
+  @count == count and @storage_size == storage.size
+}
+
 // The token at this index isn't above the one before it.
 pub data Unsorted { index: Int }
 
 pub Unsorted is Shown {
   fn text(self) -> Text { "the token at index {@index} isn't above the one before it" }
+}
+
+// It names the first token that's out of order, among the storage's first `count`.
+spec fn Unsorted.describes(self, storage: [Token], count: Int) -> Bool {
+  0 < @index < count <= storage.size
+    and is_rising(storage[..@index])
+    and not is_rising(storage[..=@index])
 }
 
 // The saved tokens have this checksum, and not the one that was saved with them.
