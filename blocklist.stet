@@ -10,9 +10,10 @@ must not panic
 import ./batch { adds, is_first_problem, is_well_formed, removes, validate }
 import ./checksum { exact_sum, sum_scrambles, wrapped }
 import ./lookup { Ruler, is_listed }
-import ./merge { checksum_after, merge, size_over_limit }
+import ./merge { merge }
 import ./order { is_rising, range_is_slice }
 import ./slots { Slots }
+import ./trial { checksum_after, size_over_limit }
 import ./update { is_update, needs_write, updated }
 
 pub type Token = batch.Token

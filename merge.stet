@@ -10,13 +10,15 @@
 // moves at once, and one that doesn't shift is skipped. One that shifts right would land on slots
 // that haven't been read, so it waits, along with those that follow it, until removals cancel the
 // shift or the list ends. That run of stretches is then moved from its top down.
+//
+// A merge can't fail. Whether a batch should be merged at all is settled first, in trial.stet.
 
-import ./batch { Change, Token, change_after, change_before, count_additions, is_well_formed }
-import ./checksum { Checksum, exact_sum, scramble, sum_scrambles, wrapped }
+import ./batch { Change, Token, change_after, change_before, is_well_formed }
+import ./checksum { exact_sum, scramble, sum_scrambles, wrapped }
 import ./order { is_rising, place }
 import ./plan {
-  Plan, Snapshot, count_insertion, count_stretch, growth_is_limited, plan_ends, plan_for, plan_step,
-  search_is_safe, sum_ends, sum_step,
+  Plan, Snapshot, count_insertion, count_stretch, plan_ends, plan_for, plan_step, search_is_safe,
+  sum_ends, sum_step,
 }
 import ./search { Splice, can_locate, goes_on_down, goes_on_up, locate_backward, locate_forward }
 import ./update { count_added, count_unmoved, updated }
@@ -47,88 +49,9 @@ pub spec fn Summary.describes(self, before: [Token], after: [Token]) -> Bool {
     and @removed == before.size - (after.size - @added)
 }
 
-// The size that a list would have after a well-formed batch, if that's more than `limit`.
-internal simd fn size_over_limit(
-  tokens: [Token],
-  batch: [Change],
-  additions: Size,
-  limit: Size,
-) -> Size? {
-  proved require is_rising(tokens), is_well_formed(batch), additions == count_additions(batch)
-  spec needed = updated(tokens, batch).size
-  claim if needed > limit { result is some(size) and size == needed } else { result is none }
-  claim before locate_forward(_, from, _) { goes_on_up(from) }
-  claim never panics
-
-  spec plan = plan_for(tokens, batch)
-  proof plan_ends(plan)
-
-  // This starts as if every addition were new and nothing were removed, and each search can only
-  // lower it. So they stop as soon as it's low enough, which may be before the first.
-  var size = tokens.size + additions
-  if size <= limit { return none }
-  if batch.is_empty() { return size }
-  var change = batch[0], searched = 0
-  for index in 0..batch.size {
-    invariant if index < batch.size { change == batch[index] }
-    invariant 0 <= searched <= plan.source(index) and size > limit
-    invariant size
-      == tokens.size + plan.target(index) - plan.source(index) + count_additions(batch[index..])
-
-    proof plan_step(plan, index)
-    proof growth_is_limited(plan, index + 1)
-    splice = locate_forward(tokens, searched, change)
-    searched = splice.resume
-    size -= Int(change is :add(_)) - splice.inserted + (splice.end - splice.start)
-    prove count_additions(batch[index..])
-      == Int(change is :add(_)) + count_additions(batch[index + 1..])
-
-    // This is why it's safe to stop early.
-    prove size >= needed
-    if size <= limit { return none }
-    change = change_after(batch, index)
-  }
-
-  size
-}
-
-// The checksum that a list would have after a well-formed batch, given the `sum` that it has now.
-internal simd fn checksum_after(tokens: [Token], sum: u64, batch: [Change]) -> Checksum {
-  proved require is_rising(tokens), is_well_formed(batch), sum == wrapped(exact_sum(tokens))
-  claim result.is_of(updated(tokens, batch))
-  claim before locate_forward(_, from, _) { goes_on_up(from) }
-  claim never panics
-
-  spec plan = plan_for(tokens, batch)
-  proof plan_ends(plan)
-  proof sum_ends(plan)
-
-  var after = Checksum { count: tokens.size, sum }
-  if batch.is_empty() { return after }
-  var change = batch[0], searched = 0
-  for index in 0..batch.size {
-    invariant if index < batch.size { change == batch[index] }
-    invariant 0 <= searched <= plan.source(index)
-    invariant goes_on_up(searched)
-    invariant after.count == tokens.size + plan.target(index) - plan.source(index)
-    invariant after.count <= tokens.size + index
-    invariant after.sum == wrapped(plan.sum(index))
-
-    proof plan_step(plan, index)
-    proof sum_step(plan, index)
-    splice = locate_forward(tokens, searched, change)
-    searched = splice.resume
-    after.count += splice.growth()
-    after.sum +%= sum_gained(tokens, change, splice)
-    change = change_after(batch, index)
-  }
-
-  after
-}
-
 // What a splice adds to the sum of a list's scrambles, modulo 2^64. It reads the tokens that a
 // range removes, and doesn't branch on whether any other change adds or removes.
-inline fn sum_gained(tokens: [Token], change: Change, splice: Splice) -> u64 {
+internal inline fn sum_gained(tokens: [Token], change: Change, splice: Splice) -> u64 {
   proved require can_locate(tokens, change), splice.is_for(tokens, change)
   spec named = tokens[splice.start..place(tokens, change.last() + 1)]
   claim result

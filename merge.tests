@@ -1,6 +1,7 @@
 import random
 import ./cache { row_size }
 import ./model
+import ./trial { checksum_after, size_over_limit }
 
 type Write = token(Token, Size) | block(Size, Size, Size)
 
@@ -26,7 +27,7 @@ Recorder is Storage {
 }
 
 // Merges a batch in storage with no slot to spare, checks the outcome and every write against the
-// plain version, and returns the writes.
+// plain version, and returns the writes. It checks that both trial runs foresee that outcome too.
 fn checked_merge(before: [Token], batch: [Change]) -> List<Write> {
   after = model.updated(before, batch)
   additions = batch.count(change => change is :add(_))
