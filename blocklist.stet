@@ -55,7 +55,8 @@ pub type Blocklist {
   // A stale ruler would give the right answers, but slowly, so no other claim would notice it.
   claim @ruler == Ruler.new(@slots.keys(@size))
 
-// Makes an empty list. All the memory that it will ever use is allocated here.
+// Makes an empty list. All the memory that it will ever use is reserved here, but a system that
+// overcommits may not supply it until a batch first writes there.
 pub fn Blocklist.new(capacity: Size) -> Blocklist {
   claim result.size == 0 and result.capacity() == capacity and result.edition == 0
 

@@ -10,10 +10,12 @@ pub const line_size = 8
 // Searches and moves take four lines at a time.
 pub const row_size = 4 * line_size
 
-// The processor's own prefetcher follows each 4 KB page separately, so memory arrives faster if
-// four pages are asked for side by side. Those make a band, and reading ahead keeps one band ahead.
-const page_size = 512
-const band_size = 4 * page_size
+// The processor's own prefetcher follows each 4 KB strip of memory separately, so tokens arrive
+// faster if four strips are asked for side by side. Those make a band, and reading ahead keeps one
+// band ahead.
+const strip_size = 512
+const strips_per_band = 4
+const band_size = strips_per_band * strip_size
 
 inline fn line_at(tokens: [Token], at: Size) -> [Token; line_size] {
   require at + line_size <= tokens.size
@@ -165,11 +167,13 @@ pub inline fn read_ahead_down(tokens: [Token], from: Size, to: Size) {
   }
 }
 
-// Prefetches a line from each page of the band that `at` is in. The band's rows each have their own
-// four lines, so between them they load all of it.
+// Prefetches a line from each strip of the band that `at` is in. The band's rows each have their
+// own four lines, so between them they load all of it.
 inline fn prefetch_share(tokens: [Token], at: Int) {
-  start = (at & ~(band_size - 1)) + ((at & (band_size - 1)) >> 2)
-  for page in 0..4 { tokens.prefetch(start + page * page_size) }
+  // The strips are loaded side by side, so each has to be covered just once while `at` crosses the
+  // whole band. That makes the place in a strip a quarter of the place in the band.
+  start = (at & ~(band_size - 1)) + (at & (band_size - 1)) / strips_per_band
+  for strip in 0..strips_per_band { tokens.prefetch(start + strip * strip_size) }
 }
 
 // Starts loading all of the tokens into the cache.

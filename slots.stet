@@ -9,7 +9,8 @@ import ./cache { is_moved, is_same_outside, move_tokens, put_token }
 import ./merge { Storage }
 import ./plan { Snapshot }
 
-// The directory takes 1/256 of the storage's size, and narrows a lookup to 2 KB of it.
+// The directory has the first token of each page, which is this many slots. So it takes 1/256 of
+// the storage's size, and narrows a lookup to 2 KB of it.
 pub const directory_stride = 256
 
 // The directory covers the spare slots too, so it needs no care when the list grows or shrinks.

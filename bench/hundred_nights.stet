@@ -86,9 +86,10 @@ fn run_nights(is_numbered: Bool) {
     checking += Clock.monotonic() - dawn
   }
 
-  var checksum = Token(0)
-  for token in list.tokens() { checksum = checksum *% 31 +% token }
-  Console.print("{list.size} tokens, checksum {checksum}, {moved} moved, {blocked} blocked")
+  // This isn't the package's checksum, and doesn't depend on the package keeping that right.
+  var hash = u64(0)
+  for token in list.tokens() { hash = hash *% 31 +% token }
+  Console.print("{list.size} tokens, hash {hash}, {moved} moved, {blocked} blocked")
   Console.print("90 ordinary nights {ordinary.ms()} ms, 10 large nights {large.ms()} ms")
   Console.print("100 days {checking.ms()} ms, in all {(ordinary + large + checking).ms()} ms")
 }
