@@ -1,25 +1,27 @@
 #!/bin/sh
-# Runs README.md's examples of repair and recovery in a program that adds the package, and checks
-# that they print what README.md shows.
+# Runs each of README.md's examples in a program that adds the package, and checks that it prints
+# just what README.md shows below it.
 set -eu
 
 package=$PWD
 folder=$(mktemp -d)
 trap 'rm -rf "$folder"' EXIT
 
-# Prints the block in this section whose fence names this language.
-block() {
-  sed -n "/^## $1\$/,/^## /p" "$package/README.md" | sed -n "/^\`\`\`$2\$/,/^\`\`\`\$/p" | sed '1d;$d'
-}
+# The nth example goes in n.stet, and the block of text that follows it in n.text.
+awk -v folder="$folder" '
+  /^```stet$/ { file = folder "/" ++count ".stet"; next }
+  /^```text$/ { file = folder "/" count ".text"; next }
+  /^```/ { file = ""; next }
+  file != "" { print > file }
+' README.md
 
 stet new "$folder/terminal" tool empty
 cd "$folder/terminal"
 stet add "$package" cards/blocklist
-for section in "A repair" "Correcting an edition" "Keeping damaged tokens"; do
-  block "$section" stet >src/main.stet
-  stet build src/main.stet --dev -o "$folder/example"
-  "$folder/example" >"$folder/printed"
-  block "$section" text | diff - "$folder/printed"
+for example in "$folder"/*.stet; do
+  cp "$example" src/main.stet
+  stet run src/main.stet >"$folder/printed"
+  diff "${example%.stet}.text" "$folder/printed"
 done
 
 # The recipe that README.md gives has to be the one that's proved and tested.
